@@ -1,0 +1,55 @@
+// The layout that both input files share: one item on each line, with | between its fields.
+import time
+import unicode
+
+// Something that's wrong with a file. It has no line if it's about the file as a whole.
+pub data Mistake { line: Int? = none, message: Text }
+
+// `keyword` is the first field, in lower case, and `fields` are the rest.
+pub data Line { number: Int, keyword: Text, fields: List<Text> }
+
+// Leaves out blank lines, and comments, which start with #.
+pub fn split(text: Str) -> List<Line> {
+  // A lone CR has to end a line too, or a comment would swallow what follows it.
+  unified = text.trim_prefix("\u{feff}").replace("\r\n", "\n").replace("\r", "\n")
+  var found = List<Line>()
+  for index, line in unified.lines() {
+    trimmed = unicode.trim(line)
+    if trimmed.is_empty() or trimmed.starts_with("#") { continue }
+    var fields = List<Text>()
+    for field in trimmed.split('|') { fields.push(unicode.trim(field)) }
+    keyword = fields.remove(0).lower_ascii()
+    found.push(Line { number: index + 1, keyword, fields })
+  }
+
+  found
+}
+
+pub fn Line.mistake(self, take message: Text) -> Mistake { Mistake { line: @number, message } }
+
+// Fails unless the line has at most `most` fields, of which the first `required` aren't blank.
+pub fn Line.check_form(self, form: Str, required: Size, most: Size) {
+  if not required <= @fields.size <= most or @fields[..required].any(field => field.is_empty()) {
+    fail @mistake("expected \"{form}\"")
+  }
+}
+
+// A field that's left off the end of the line is the same as a blank one.
+pub fn Line.field(self, at: Size) -> Str {
+  if at < @fields.size { @fields[at] } else { "" }
+}
+
+pub fn Line.date(self, text: Str) -> time.Date {
+  time.Date.parse(text) else fail @mistake("\"{text}\" isn't a date such as 2027-03-01")
+}
+
+pub fn Line.cast_number(self, text: Str) -> Int {
+  text.parse_digits(10) else fail @mistake("\"{text}\" isn't a cast number")
+}
+
+test "comments, blank lines and the spaces around fields are left out" {
+  expect split("\u{feff}# Cast\r\n\r\n Cast | 1 |\u{a0}Ann \r\n# Days\rday") == [
+    Line { number: 3, keyword: "cast", fields: ["1", "Ann"] },
+    Line { number: 5, keyword: "day", fields: [] },
+  ]
+}

@@ -1,0 +1,93 @@
+// The production's rules file: its cast, and when they're held or released.
+import ./lines { Line, Mistake }
+
+// Which days count toward the minimum gap.
+pub type GapUnit = calendar_days | shoot_days
+
+pub type GapLength = Int where it >= 1
+
+pub data Policy { minimum_gap: GapLength, gap_unit: GapUnit, pays_days_off: Bool = false }
+
+pub data Performer {
+  number: Int,
+  name: Text,
+  is_kept: Bool = false,  // A kept performer is never released, however long the gap.
+}
+
+// `cast` is keyed by cast number, in rising order.
+pub data Rules { policy: Policy, cast: Map<Int, Performer> }
+
+// The lines may come in any order.
+pub fn parse(text: Str) -> Rules {
+  all = lines.split(text)
+  var cast = parse_cast(all)
+  for line in all {
+    match line.keyword {
+      "keep" => {
+        line.check_form("keep | CAST NUMBER", 1, 1)
+        cast[listed_number(cast, line, line.field(0))].is_kept = true
+      }
+      "cast" | "minimum gap" | "days off" => {}
+      else =>
+        fail line.mistake("expected a line that starts with minimum gap, days off, cast or keep")
+    }
+  }
+
+  Rules { policy: parse_policy(all), cast }
+}
+
+// Reads a cast number, which has to be in the cast list, since a slip would lose someone's call.
+pub fn listed_number(cast: Map<Int, Performer>, line: Line, text: Str) -> Int {
+  number = line.cast_number(text)
+  if not cast.has(number) {
+    fail line.mistake("cast number {number} isn't in the cast list")
+  }
+
+  number
+}
+
+fn parse_cast(all: [Line]) -> Map<Int, Performer> {
+  var performers = List<Performer>(), numbers = Set<Int>()
+  for line in all {
+    if line.keyword != "cast" { continue }
+    line.check_form("cast | NUMBER | NAME", 2, 2)
+    number = line.cast_number(line.field(0))
+    if not numbers.add(number) { fail line.mistake("cast number {number} is listed twice") }
+    performers.push(Performer { number, name: line.field(1) })
+  }
+
+  performers.sort_by(performer => performer.number)
+  Map.of(performers, performer => (performer.number, performer))
+}
+
+fn parse_policy(all: [Line]) -> Policy {
+  line = setting(all, "minimum gap")
+    else fail Mistake { message: "there's no \"minimum gap\" line" }
+  line.check_form("minimum gap | NUMBER | calendar days or shoot days", 2, 2)
+  some(some(minimum_gap)) = line.field(0).parse_digits(10).map(days => GapLength.of(days))
+    else fail line.mistake("the minimum gap has to be a whole number, of at least 1")
+  gap_unit: GapUnit = match line.field(1).lower_ascii() {
+    "calendar days" => :calendar_days
+    "shoot days" => :shoot_days
+    else => fail line.mistake("the gap has to be in \"calendar days\" or \"shoot days\"")
+  }
+
+  Policy { minimum_gap, gap_unit, pays_days_off: parse_days_off(all) }
+}
+
+fn parse_days_off(all: [Line]) -> Bool {
+  line = setting(all, "days off") else return false
+  line.check_form("days off | paid or unpaid", 1, 1)
+  match line.field(0).lower_ascii() {
+    "paid" => true
+    "unpaid" => false
+    else => fail line.mistake("days off have to be \"paid\" or \"unpaid\"")
+  }
+}
+
+// Finds a line that may only be given once.
+fn setting(all: [Line], keyword: Str) -> Line? {
+  found = all.filter(line => line.keyword == keyword)
+  if found.size > 1 { fail found[1].mistake("\"{keyword}\" is given twice") }
+  found.first()
+}

@@ -1,0 +1,40 @@
+const required = "minimum gap | 3 | shoot days\n"
+
+// Returns what's wrong with the rules, after its line number.
+fn refusal(text: Str) -> Text {
+  _ = parse(text) catch mistake { return "{mistake.line else 0}: {mistake.message}" }
+  "accepted"
+}
+
+test "the policy is read, and days off are unpaid unless it says so" {
+  expect parse(required).policy == Policy { minimum_gap: 3, gap_unit: :shoot_days }
+  expect parse("days off | Paid\nminimum gap | 10 | calendar days").policy
+    == Policy { minimum_gap: 10, gap_unit: :calendar_days, pays_days_off: true }
+}
+
+test "the cast is put in order, and a line may name someone who's listed later" {
+  rules = parse(required + "keep | 10\ncast | 10 | Bo\ncast | 2 | Ann")
+  expect rules.cast.keys() == [2, 10]
+  expect rules.cast.values().map(performer => performer.is_kept) == [false, true]
+}
+
+test "the minimum gap has to be given once, in full" {
+  expect refusal("") == `0: there's no "minimum gap" line`
+  expect refusal(required + "\n\nminimum gap | 4 | shoot days")
+    .ends_with(`"minimum gap" is given twice`)
+  expect refusal("minimum gap | 3")
+    == `1: expected "minimum gap | NUMBER | calendar days or shoot days"`
+  expect refusal("minimum gap | {each("0", "-1", "x", "99999999999999999999")} | shoot days")
+    == "1: the minimum gap has to be a whole number, of at least 1"
+  expect refusal("minimum gap | 3 | weeks")
+    == `1: the gap has to be in "calendar days" or "shoot days"`
+}
+
+test "a mistake is refused with its line" {
+  expect refusal("days off | yes\n" + required) == `1: days off have to be "paid" or "unpaid"`
+  expect refusal("cast | 1 | Ann\ncast | 01 | Bo") == "2: cast number 1 is listed twice"
+  expect refusal("cast | one | Ann") == `1: "one" isn't a cast number`
+  expect refusal("cast | 1 |").starts_with(`1: expected "cast | NUMBER | NAME`)
+  expect refusal("keep | 1") == "1: cast number 1 isn't in the cast list"
+  expect refusal("kepe | 1").starts_with("1: expected a line that starts with")
+}
