@@ -1,0 +1,18 @@
+// A shooting schedule, as a run of calendar days that each hold their scenes.
+import time
+import ./pages { Eighths }
+
+pub data Scene { number: Text, length: Eighths, cast: List<Int> }
+
+pub type DayKind = shoot | off
+
+pub data Day { kind: DayKind, scenes: List<Scene> = [] }
+
+// `days` has every calendar day from `first_day` on, so a day's position gives its date.
+pub data Schedule { first_day: time.DayNumber, days: List<Day> }
+
+pub fn Schedule.date(self, at: Size) -> time.Date { time.Date.from_day_number(@first_day + at) }
+
+pub fn Day.length(self) -> Int { @scenes.sum(scene => scene.length) }
+
+pub fn Schedule.length(self) -> Int { @days.sum(day => day.length()) }

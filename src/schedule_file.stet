@@ -1,0 +1,99 @@
+// Reads a schedule file, in which each day's line is followed by that day's scenes.
+import time
+import ./lines { Line, Mistake }
+import ./pages
+import ./rules { Rules }
+import ./schedule { Day, DayKind, Scene, Schedule }
+
+// A scene, and where it was written.
+data Strip { line: Line, scene: Scene }
+
+pub fn parse(text: Str, production: Rules) -> Schedule {
+  all = lines.split(text)
+  first = all.first() else fail Mistake { message: "the schedule has no days" }
+  var plan = Schedule { first_day: parse_first_day(first), days: [] }
+  var strips = List<Strip>()
+  for line in all {
+    if line.keyword == "scene" {
+      scene = parse_scene(line, production)
+      edit day = plan.days[plan.days.size - 1]
+      if day.kind != :shoot { fail line.mistake("a scene has to be under a \"day\" line") }
+      day.scenes.push(scene)
+      strips.push(Strip { line, scene })
+    } else {
+      day = parse_day(line)
+      check_date(line, plan.first_day + plan.days.size)
+      plan.days.push(day)
+    }
+  }
+
+  check_total_fits(strips)
+  check_repeats(strips)
+  plan
+}
+
+fn parse_first_day(line: Line) -> time.DayNumber {
+  if line.keyword == "scene" or line.field(0).is_empty() {
+    fail line.mistake("the schedule has to start with a date, as in \"day | 2027-03-01\"")
+  }
+
+  line.date(line.field(0)).day_number()
+}
+
+fn parse_day(line: Line) -> Day {
+  kind: DayKind = match line.keyword {
+    "day" => :shoot
+    "off" => :off
+    else => fail line.mistake("expected a line that starts with day, off or scene")
+  }
+
+  line.check_form("{line.keyword} | DATE | NOTE", 0, 2)
+  Day { kind }
+}
+
+// A day's date is optional, since it follows from the day before. One that's given has to agree, so
+// that a slip in a date can't open a gap and release the cast.
+fn check_date(line: Line, day_number: Int) {
+  due = time.DayNumber.of(day_number) else fail line.mistake("the calendar ends at year 9999")
+  expected = time.Date.from_day_number(due)
+  written = line.field(0)
+  if not written.is_empty() and line.date(written) != expected {
+    fail line.mistake("this day is {expected}, not {written}: each day needs one line, in order")
+  }
+}
+
+fn parse_scene(line: Line, production: Rules) -> Scene {
+  line.check_form("scene | NUMBER | PAGES | CAST | DESCRIPTION", 2, 4)
+  length = pages.parse(line.field(1))
+    else fail line.mistake("\"{line.field(1)}\" isn't a length such as 2, 3/8 or 2 3/8")
+
+  var cast = List<Int>()
+  for word in line.field(2).replace(",", " ").words() {
+    number = rules.listed_number(production.cast, line, word)
+    if cast.has(number) {
+      fail line.mistake("cast number {number} is in this scene twice")
+    }
+
+    cast.push(number)
+  }
+
+  Scene { number: line.field(0).upper_ascii(), length, cast }
+}
+
+// Every other sum of lengths is a part of this one, so none of them can overflow.
+fn check_total_fits(strips: [Strip]) {
+  var total = 0
+  for strip in strips {
+    total = total.checked_add(strip.scene.length)
+      else fail strip.line.mistake("there are too many pages to count")
+  }
+}
+
+fn check_repeats(strips: [Strip]) {
+  var seen = Set<Text>()
+  for strip in strips {
+    if not seen.add(strip.scene.number) {
+      fail strip.line.mistake("scene {strip.scene.number} is scheduled twice")
+    }
+  }
+}

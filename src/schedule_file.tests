@@ -1,0 +1,60 @@
+const monday = "day | 2027-03-01\n"
+
+fn read(text: Str) -> Schedule {
+  parse(text, rules.parse("minimum gap | 3 | shoot days\ncast | 1 | Ann\ncast | 2 | Bo"))
+}
+
+// Returns what's wrong with the schedule, after its line number.
+fn refusal(text: Str) -> Text {
+  _ = read(text) catch mistake { return "{mistake.line else 0}: {mistake.message}" }
+  "accepted"
+}
+
+test "scenes belong to the day above them, and dates follow on" {
+  plan = read("""
+    day | 2028-02-28
+    scene | 1a | 2 3/8 | 1, 2 | INT. KITCHEN - DAY
+    scene | 2 | 7/8
+    off | | Leap day
+    day | 2028-03-01
+    day
+    scene | 3 | 6/8 | 2 1
+    """)
+  expect plan.days.map(day => day.kind) == [:shoot, :off, :shoot, :shoot]
+  expect "{plan.date(3)}" == "2028-03-02"
+  expect plan.days[0].scenes.map(scene => (scene.number, scene.cast)) == [("1A", [1, 2]), ("2", [])]
+  expect plan.days.map(day => day.length()) == [26, 0, 0, 6]
+  expect plan.length() == 32
+}
+
+test "a schedule starts with a date" {
+  expect refusal("# Nothing yet") == "0: the schedule has no days"
+  expect refusal(each("day", "scene | 1 | 1 | 1"))
+    == `1: the schedule has to start with a date, as in "day | 2027-03-01"`
+  expect refusal("day | 2027-02-29") == `1: "2027-02-29" isn't a date such as 2027-03-01`
+}
+
+test "a date can't be skipped, repeated or out of order" {
+  date = each("2027-03-03", "2027-03-01", "2027-02-28", "2207-03-02")
+  expect refusal("{monday}day | {date}")
+    == "2: this day is 2027-03-02, not {date}: each day needs one line, in order"
+  expect refusal("day | 9999-12-30\nday\nday").ends_with("the calendar ends at year 9999")
+}
+
+test "a mistake in a scene is refused with its line" {
+  expect refusal(monday + "off\nscene | 1 | 1") == `3: a scene has to be under a "day" line`
+  expect refusal(monday + "scene | 1")
+    == `2: expected "scene | NUMBER | PAGES | CAST | DESCRIPTION"`
+  expect refusal(monday + "scene | 1 | 1/2") == `2: "1/2" isn't a length such as 2, 3/8 or 2 3/8`
+  expect refusal(monday + "scene | 1 | 1 | 3") == "2: cast number 3 isn't in the cast list"
+  expect refusal(monday + "scene | 1 | 1 | 1, 1") == "2: cast number 1 is in this scene twice"
+  expect refusal(monday + "scene | 1 | 1 | INT. HALL") == `2: "INT." isn't a cast number`
+  expect refusal(monday + "scene | 1a | 1\nscene | 1A | 1")
+    .starts_with("3: scene 1A is scheduled twice")
+  expect refusal(monday + "secne | 1 | 1").starts_with("2: expected a line that starts with day")
+}
+
+test "pages that add up to too many to count are refused" {
+  expect refusal(monday + "scene | 1 | {Int.max_value()}/8\nscene | 2 | 1/8")
+    == "3: there are too many pages to count"
+}
