@@ -2,7 +2,13 @@
 import time
 import ./pages { Eighths }
 
-pub data Scene { number: Text, length: Eighths, cast: List<Int> }
+// A scene, or the part of one that's shot on one day. `length` and `cast` are just that part's.
+pub data Scene {
+  number: Text,
+  length: Eighths,
+  part_of: Eighths? = none,  // For a part, this is the length of the whole scene.
+  cast: List<Int>,
+}
 
 pub type DayKind = shoot | off
 
@@ -16,3 +22,8 @@ pub fn Schedule.date(self, at: Size) -> time.Date { time.Date.from_day_number(@f
 pub fn Day.length(self) -> Int { @scenes.sum(scene => scene.length) }
 
 pub fn Schedule.length(self) -> Int { @days.sum(day => day.length()) }
+
+// A scene that's shot in parts counts once.
+pub fn Schedule.scene_count(self) -> Int {
+  Set.of(@days.flat_map(day => day.scenes.map(scene => scene.number))).size
+}

@@ -1,7 +1,7 @@
 // Reads a schedule file, in which each day's line is followed by that day's scenes.
 import time
 import ./lines { Line, Mistake }
-import ./pages
+import ./pages { Eighths }
 import ./rules { Rules }
 import ./schedule { Day, DayKind, Scene, Schedule }
 
@@ -29,6 +29,7 @@ pub fn parse(text: Str, production: Rules) -> Schedule {
 
   check_total_fits(strips)
   check_repeats(strips)
+  check_parts(strips)
   plan
 }
 
@@ -64,8 +65,9 @@ fn check_date(line: Line, day_number: Int) {
 
 fn parse_scene(line: Line, production: Rules) -> Scene {
   line.check_form("scene | NUMBER | PAGES | CAST | DESCRIPTION", 2, 4)
-  length = pages.parse(line.field(1))
-    else fail line.mistake("\"{line.field(1)}\" isn't a length such as 2, 3/8 or 2 3/8")
+  (length_text, whole_text) = line.field(1).cut_text(" of ")
+  length = parse_length(line, length_text)
+  part_of = whole_text.map(text => parse_length(line, text))
 
   var cast = List<Int>()
   for word in line.field(2).replace(",", " ").words() {
@@ -77,7 +79,11 @@ fn parse_scene(line: Line, production: Rules) -> Scene {
     cast.push(number)
   }
 
-  Scene { number: line.field(0).upper_ascii(), length, cast }
+  Scene { number: line.field(0).upper_ascii(), length, part_of, cast }
+}
+
+fn parse_length(line: Line, text: Str) -> Eighths {
+  pages.parse(text) else fail line.mistake("\"{text}\" isn't a length such as 2, 3/8 or 2 3/8")
 }
 
 // Every other sum of lengths is a part of this one, so none of them can overflow.
@@ -89,11 +95,46 @@ fn check_total_fits(strips: [Strip]) {
   }
 }
 
+// A scene may appear more than once only if each appearance is declared as a part.
 fn check_repeats(strips: [Strip]) {
-  var seen = Set<Text>()
+  var is_in_parts = Map<Text, Bool>()
   for strip in strips {
-    if not seen.add(strip.scene.number) {
-      fail strip.line.mistake("scene {strip.scene.number} is scheduled twice")
+    number = strip.scene.number
+    is_part = strip.scene.part_of is not none
+    if is_in_parts.get(number) is some(was_part) and not (was_part and is_part) {
+      advice = "write each part's pages as in \"3/8 of 2\""
+      fail strip.line.mistake("scene {number} is scheduled twice: {advice}")
+    }
+
+    is_in_parts[number] = is_part
+  }
+}
+
+spec fn scheduled_length(strips: [Strip], number: Text) -> Int {
+  strips.sum(strip => if strip.scene.number == number { strip.scene.length } else { 0 })
+}
+
+fn check_parts(strips: [Strip]) {
+  // A schedule passes exactly when each split scene's parts add up to its declared length.
+  claim succeeds == every strip in strips {
+    if strip.scene.part_of is some(whole) { scheduled_length(strips, strip.scene.number) == whole }
+  }
+
+  var scheduled = Map<Text, Eighths>()
+  for at, strip in strips {
+    invariant every number: Text {
+      (scheduled.get(number) else 0) == scheduled_length(strips[..at], number)
+    }
+
+    scheduled.get_or_insert(strip.scene.number, 0) += strip.scene.length
+  }
+
+  for strip in strips {
+    whole = strip.scene.part_of else continue
+    number = strip.scene.number
+    if scheduled[number] != whole {
+      sizes = "{pages.show(scheduled[number])} pages, not {pages.show(whole)}"
+      fail strip.line.mistake("the parts of scene {number} add up to {sizes}")
     }
   }
 }

@@ -58,3 +58,24 @@ test "pages that add up to too many to count are refused" {
   expect refusal(monday + "scene | 1 | {Int.max_value()}/8\nscene | 2 | 1/8")
     == "3: there are too many pages to count"
 }
+
+test "a scene shot over two days is counted in its declared parts" {
+  plan = read(monday + "scene | 7 | 1 3/8 of 3 | 1, 2\nday\nscene | 7 | 1 5/8 of 3 | 2")
+  expect plan.days.map(day => day.length()) == [11, 13]
+  expect plan.days.map(day => day.scenes[0].cast) == [[1, 2], [2]]
+  expect plan.length() == 24
+  expect plan.scene_count() == 1
+}
+
+test "a scene's parts have to add up to the whole" {
+  first = monday + "scene | 7 | 1 3/8 of 3\nday\n"
+  expect refusal(first) == "2: the parts of scene 7 add up to 1 3/8 pages, not 3"
+  expect refusal(first + "scene | 7 | 1 6/8 of 3")
+    == "2: the parts of scene 7 add up to 3 1/8 pages, not 3"
+  expect refusal(first + "scene | 7 | 1 5/8 of 4")
+    == "4: the parts of scene 7 add up to 3 pages, not 4"
+  expect refusal(first + "scene | 7 | 1 5/8")
+    == `4: scene 7 is scheduled twice: write each part's pages as in "3/8 of 2"`
+  expect refusal(first + "scene | 7 | 1 5/8 of all")
+    == `4: "all" isn't a length such as 2, 3/8 or 2 3/8`
+}
