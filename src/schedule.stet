@@ -19,6 +19,10 @@ pub data Schedule { first_day: time.DayNumber, days: List<Day> }
 
 pub fn Schedule.date(self, at: Size) -> time.Date { time.Date.from_day_number(@first_day + at) }
 
+pub fn Day.calls(self, cast_number: Int) -> Bool {
+  @scenes.any(scene => scene.cast.has(cast_number))
+}
+
 pub fn Day.length(self) -> Int { @scenes.sum(scene => scene.length) }
 
 pub fn Schedule.length(self) -> Int { @days.sum(day => day.length()) }
