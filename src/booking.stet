@@ -1,5 +1,5 @@
 // Works out what one performer does on each day of a schedule.
-import ./rules { GapUnit, Performer, Policy }
+import ./rules { Performer, Policy, Rules }
 import ./schedule { Day }
 
 pub type Status =
@@ -11,6 +11,19 @@ pub type Status =
 
 // A performer is paid for these days, and has to be available on them.
 pub fn Status.is_booked(self) -> Bool { self is :work | :hold }
+
+// `statuses` has one status for each of the schedule's days.
+pub data Booking { performer: Performer, statuses: List<Status> }
+
+pub fn Booking.count(self, wanted: Status) -> Int { @statuses.count(status => status == wanted) }
+
+pub fn Booking.paid_days(self) -> Int { @statuses.count(status => status.is_booked()) }
+
+pub fn book_cast(days: [Day], production: Rules) -> List<Booking> {
+  production.cast.map((_, performer) => {
+    Booking { performer, statuses: book(days, performer, production.policy) }
+  })
+}
 
 // Returns the performer's status on each of the days.
 pub fn book(days: [Day], performer: Performer, policy: Policy) -> List<Status> {

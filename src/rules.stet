@@ -14,6 +14,8 @@ pub data Performer {
   is_kept: Bool = false,  // A kept performer is never released, however long the gap.
 }
 
+pub fn Performer.label(self) -> Text { "{@number} {@name}" }
+
 // `cast` is keyed by cast number, in rising order.
 pub data Rules { policy: Policy, cast: Map<Int, Performer> }
 

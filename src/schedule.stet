@@ -27,6 +27,15 @@ pub fn Day.length(self) -> Int { @scenes.sum(scene => scene.length) }
 
 pub fn Schedule.length(self) -> Int { @days.sum(day => day.length()) }
 
+// Returns the length of the scenes, and parts of scenes, that one performer is in.
+pub fn Schedule.length_for(self, cast_number: Int) -> Int {
+  @days.sum(day => day.scenes.sum(scene => if scene.cast.has(cast_number) {
+    scene.length
+  } else {
+    0
+  }))
+}
+
 // A scene that's shot in parts counts once.
 pub fn Schedule.scene_count(self) -> Int {
   Set.of(@days.flat_map(day => day.scenes.map(scene => scene.number))).size

@@ -1,0 +1,90 @@
+// Lays out the Day Out of Days: a chart for each week, and then each performer's totals.
+import unicode
+import zone
+import ./booking { Booking }
+import ./pages
+import ./schedule { Schedule }
+
+const key = """
+  S start, W work, F finish, H hold, D drop (released), P pickup, / unpaid day off
+
+  """
+
+pub fn report(plan: Schedule, bookings: [Booking]) -> Text {
+  (weeks(plan, bookings) + [key, totals(plan, bookings), summary(plan)]).join("\n")
+}
+
+// A week ends on Sunday.
+fn weeks(plan: Schedule, bookings: [Booking]) -> List<Text> {
+  titles = day_titles(plan)
+  var charts = List<Text>(), start = 0
+  while start < plan.days.size {
+    end = min(start + 8 - plan.date(start).weekday(), plan.days.size)
+    charts.push(week(plan, bookings, titles, start, end))
+    start = end
+  }
+
+  charts
+}
+
+// Shoot days are numbered from 1.
+fn day_titles(plan: Schedule) -> List<Text> {
+  var titles = List<Text>(), shoot_days = 0
+  for day in plan.days {
+    if day.kind == :shoot { shoot_days += 1 }
+    titles.push(if day.kind == :shoot { "{shoot_days}" } else { day.kind.name })
+  }
+
+  titles
+}
+
+// Leaves out the performers who have nothing that week.
+fn week(plan: Schedule, bookings: [Booking], titles: [Text], start: Size, end: Size) -> Text {
+  month = zone.format("%b %Y", plan.date(start).start_of_day())
+  var rows: List<List<Text>> = [
+    row(month, start, end, at => zone.format("%a %d", plan.date(at).start_of_day())),
+    row("Day", start, end, at => titles[at]),
+    row("Pages", start, end, at => {
+      if plan.days[at].kind == :shoot { pages.show(plan.days[at].length()) } else { "" }
+    }),
+  ]
+
+  for booked in bookings {
+    cells = row(booked.performer.label(), start, end, at => booking.code(booked.statuses, at))
+    if cells[1..].any(cell => not cell.is_empty()) { rows.push(cells) }
+  }
+
+  unicode.format_table(rows, [])
+}
+
+fn row(title: Str, start: Size, end: Size, cell: fn(Size) -> Text) -> List<Text> {
+  var cells: List<Text> = [title]
+  for at in start..end { cells.push(cell(at)) }
+  cells
+}
+
+fn totals(plan: Schedule, bookings: [Booking]) -> Text {
+  var rows: List<List<Text>> = [["Cast", "Start", "Finish", "Work", "Hold", "Paid", "Pages"]]
+  for booked in bookings {
+    rows.push([
+      booked.performer.label(),
+      date_or_dash(plan, booked.statuses.find(:work)),
+      date_or_dash(plan, booked.statuses.find_last_where(status => status == :work)),
+      "{booked.count(:work)}",
+      "{booked.count(:hold)}",
+      "{booked.paid_days()}",
+      pages.show(plan.length_for(booked.performer.number)),
+    ])
+  }
+
+  unicode.format_table(rows, [:left, :left, :left, :right, :right, :right, :right])
+}
+
+fn date_or_dash(plan: Schedule, found: Int?) -> Text {
+  if found is some(at) { "{plan.date(at)}" } else { "-" }
+}
+
+fn summary(plan: Schedule) -> Text {
+  shoot_days = plan.days.count(day => day.kind == :shoot)
+  "Shoot days: {shoot_days}. Scenes: {plan.scene_count()}. Pages: {pages.show(plan.length())}.\n"
+}

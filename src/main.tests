@@ -1,0 +1,71 @@
+// These tests run the real main on a simulated machine.
+import server/scenarios { CommandResult, run_command, write_file }
+
+const rules_text = """
+  minimum gap | 3 | shoot days
+  cast | 1 | Ann
+  cast | 2 | Bo
+  cast | 3 | Cy
+  """
+
+const schedule_text = """
+  day | 2027-04-29
+  scene | 1 | 7/8 | 1, 2
+  scene | 2 | 1 3/8 of 2 | 1
+  day
+  scene | 2 | 5/8 of 2 | 1
+  off
+  off
+  day
+  scene | 3 | 1 4/8 | 2
+  """
+
+fn with_files(scene: fn()) {
+  files = [("rules", rules_text), ("plan", schedule_text)]
+  scenarios.run(main, autostart: false, files: files.map(x => (x.0, x.1.bytes)), scene)
+}
+
+fn refused(message: Str) -> CommandResult {
+  CommandResult { exit_code: 2, stderr: "dood: {message}\n" }
+}
+
+test "the chart has a block for each week, and then the totals" with scenarios {
+  with_files(() => {
+    expect run_command("rules plan") == CommandResult {
+      stdout: """
+        Apr 2027  Thu 29  Fri 30  Sat 01  Sun 02
+        Day       1       2       off     off
+        Pages     2 2/8   5/8
+        1 Ann     SW      WF
+        2 Bo      SW      H       /       /
+
+        May 2027  Mon 03
+        Day       3
+        Pages     1 4/8
+        2 Bo      WF
+
+        S start, W work, F finish, H hold, D drop (released), P pickup, / unpaid day off
+
+        Cast   Start       Finish      Work  Hold  Paid  Pages
+        1 Ann  2027-04-29  2027-04-30     2     0     2  2 7/8
+        2 Bo   2027-04-29  2027-05-03     2     1     3  2 3/8
+        3 Cy   -           -              0     0     0      0
+
+        Shoot days: 3. Scenes: 3. Pages: 4 3/8.
+
+        """,
+    }
+  })
+}
+
+test "bad input is named, and nothing else is printed" with scenarios {
+  with_files(() => {
+    expect run_command("rules missing") == refused("missing: no such file or folder")
+    write_file("empty", "")
+    expect run_command("rules empty") == refused("empty: the schedule has no days")
+    write_file("stranger", "day | 2027-03-01\nscene | 1 | 1 | 9")
+    expect run_command("rules stranger")
+      == refused("stranger:2: cast number 9 isn't in the cast list")
+    expect run_command("rules").exit_code == 2
+  })
+}
