@@ -2,15 +2,16 @@ import ./rules
 import ./schedule_file
 
 // Returns one performer's codes, with a dot for a blank. In `pattern`, w is a day with one of their
-// scenes, d is a shoot day without one, and o is a day off.
-fn codes(pattern: Str, settings: Str) -> Text {
-  production = rules.parse("cast | 1 | Ann\n{settings}")
+// scenes, d is a shoot day without one, o is a day off, and any other word is a move to there.
+fn codes(pattern: Str, settings: Str, home: Str = "London") -> Text {
+  production = rules.parse("base | London\ncast | 1 | Ann | {home}\n{settings}")
   var text = "off | 2027-02-28\n"
   for at, letter in pattern.words().list() {
     match letter {
       "w" => text.add("day\nscene | {at} | 1 | 1\n")
       "d" => text.add("day\nscene | {at} | 1\n")
-      else => text.add("off\n")
+      "o" => text.add("off\n")
+      else => text.add("move | | {letter}\n")
     }
   }
 
@@ -51,4 +52,27 @@ test "days off during a hold are paid if the rules say so" {
 
 test "a kept performer is never released" {
   expect codes("w d d o d d w", three_days + "keep | 1") == "SW H H / H H WF"
+}
+
+test "a performer travels the day before they start and the day after they finish, if away" {
+  expect codes("Rome d w w d", three_days) == "T SW WF T"
+  expect codes("w", three_days, home: "Rome") == "T SWF T"
+  expect codes("Rome w", three_days, home: "ROME") == "SWF"
+}
+
+test "a held performer travels with the company, on its last move before their next scene" {
+  expect codes("w Rome o w London w", three_days) == "SW T / W T WF"
+  expect codes("w Rome d Oslo w", three_shoot_days) == "SW H H T WF T"
+}
+
+test "a held performer stays put while the company goes away and comes back" {
+  expect codes("w Rome d London w", three_shoot_days) == "SW H H H WF"
+}
+
+test "days spent traveling home and back don't count toward the gap" {
+  expect codes("Rome w d d d d w", three_days) == "T SW H H H H WF T"
+  expect codes("Rome w d d d d d w", three_days) == "T SWD T . . . T PWF T"
+  expect codes("w Rome d d w", three_days) == "SW T H H WF T"
+  expect codes("w Rome d d d w", three_days) == "SWD . . . T PWF T"
+  expect codes("Rome w d w", "minimum gap | 1 | calendar days") == "T SW H WF T"
 }

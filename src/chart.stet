@@ -1,4 +1,5 @@
 // Lays out the Day Out of Days: a chart for each week, and then each performer's totals.
+import printf
 import unicode
 import zone
 import ./booking { Booking }
@@ -6,7 +7,8 @@ import ./pages
 import ./schedule { Schedule }
 
 const key = """
-  S start, W work, F finish, H hold, D drop (released), P pickup, / unpaid day off
+  S start, W work, F finish, H hold, T travel, D drop (released), P pickup
+  / unpaid day off
 
   """
 
@@ -17,14 +19,24 @@ pub fn report(plan: Schedule, bookings: [Booking]) -> Text {
 // A week ends on Sunday.
 fn weeks(plan: Schedule, bookings: [Booking]) -> List<Text> {
   titles = day_titles(plan)
-  var charts = List<Text>(), start = 0
-  while start < plan.days.size {
-    end = min(start + 8 - plan.date(start).weekday(), plan.days.size)
+
+  // The spare day at each end is shown only if someone travels on it.
+  last = plan.days.size - 1
+  var start = if anyone_travels(bookings, 0) { 0 } else { 1 }
+  stop = if anyone_travels(bookings, last) { last + 1 } else { last }
+
+  var charts = List<Text>()
+  while start < stop {
+    end = min(start + 8 - plan.date(start).weekday(), stop)
     charts.push(week(plan, bookings, titles, start, end))
     start = end
   }
 
   charts
+}
+
+fn anyone_travels(bookings: [Booking], at: Size) -> Bool {
+  bookings.any(booked => booked.statuses[at] == :travel)
 }
 
 // Shoot days are numbered from 1.
@@ -54,7 +66,16 @@ fn week(plan: Schedule, bookings: [Booking], titles: [Text], start: Size, end: S
     if cells[1..].any(cell => not cell.is_empty()) { rows.push(cells) }
   }
 
-  unicode.format_table(rows, [])
+  var text = unicode.format_table(rows, [])
+  for at in start..end {
+    if plan.days[at].kind == :move {
+      text.add(
+        "Move to {printf.replace_control_chars(plan.days[at].place.name)} on {plan.date(at)}.\n"
+      )
+    }
+  }
+
+  text
 }
 
 fn row(title: Str, start: Size, end: Size, cell: fn(Size) -> Text) -> List<Text> {
@@ -64,7 +85,9 @@ fn row(title: Str, start: Size, end: Size, cell: fn(Size) -> Text) -> List<Text>
 }
 
 fn totals(plan: Schedule, bookings: [Booking]) -> Text {
-  var rows: List<List<Text>> = [["Cast", "Start", "Finish", "Work", "Hold", "Paid", "Pages"]]
+  var rows: List<List<Text>> = [
+    ["Cast", "Start", "Finish", "Work", "Hold", "Travel", "Paid", "Pages"],
+  ]
   for booked in bookings {
     rows.push([
       booked.performer.label(),
@@ -72,12 +95,13 @@ fn totals(plan: Schedule, bookings: [Booking]) -> Text {
       date_or_dash(plan, booked.statuses.find_last_where(status => status == :work)),
       "{booked.count(:work)}",
       "{booked.count(:hold)}",
+      "{booked.count(:travel)}",
       "{booked.paid_days()}",
       pages.show(plan.length_for(booked.performer.number)),
     ])
   }
 
-  unicode.format_table(rows, [:left, :left, :left, :right, :right, :right, :right])
+  unicode.format_table(rows, [:left, :left, :left, :right, :right, :right, :right, :right])
 }
 
 fn date_or_dash(plan: Schedule, found: Int?) -> Text {

@@ -2,6 +2,7 @@
 import server/scenarios { CommandResult, run_command, write_file }
 
 const rules_text = """
+  base | London
   minimum gap | 3 | shoot days
   cast | 1 | Ann
   cast | 2 | Bo
@@ -14,7 +15,7 @@ const schedule_text = """
   scene | 2 | 1 3/8 of 2 | 1
   day
   scene | 2 | 5/8 of 2 | 1
-  off
+  move | | Rome
   off
   day
   scene | 3 | 1 4/8 | 2
@@ -34,22 +35,24 @@ test "the chart has a block for each week, and then the totals" with scenarios {
     expect run_command("rules plan") == CommandResult {
       stdout: """
         Apr 2027  Thu 29  Fri 30  Sat 01  Sun 02
-        Day       1       2       off     off
+        Day       1       2       move    off
         Pages     2 2/8   5/8
         1 Ann     SW      WF
-        2 Bo      SW      H       /       /
+        2 Bo      SW      H       T       /
+        Move to Rome on 2027-05-01.
 
-        May 2027  Mon 03
-        Day       3
+        May 2027  Mon 03  Tue 04
+        Day       3       off
         Pages     1 4/8
-        2 Bo      WF
+        2 Bo      WF      T
 
-        S start, W work, F finish, H hold, D drop (released), P pickup, / unpaid day off
+        S start, W work, F finish, H hold, T travel, D drop (released), P pickup
+        / unpaid day off
 
-        Cast   Start       Finish      Work  Hold  Paid  Pages
-        1 Ann  2027-04-29  2027-04-30     2     0     2  2 7/8
-        2 Bo   2027-04-29  2027-05-03     2     1     3  2 3/8
-        3 Cy   -           -              0     0     0      0
+        Cast   Start       Finish      Work  Hold  Travel  Paid  Pages
+        1 Ann  2027-04-29  2027-04-30     2     0       0     2  2 7/8
+        2 Bo   2027-04-29  2027-05-03     2     1       2     5  2 3/8
+        3 Cy   -           -              0     0       0     0      0
 
         Shoot days: 3. Scenes: 3. Pages: 4 3/8.
 

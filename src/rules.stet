@@ -1,5 +1,6 @@
 // The production's rules file: its cast, and when they're held or released.
 import ./lines { Line, Mistake }
+import ./places { Place }
 
 // Which days count toward the minimum gap.
 pub type GapUnit = calendar_days | shoot_days
@@ -11,31 +12,34 @@ pub data Policy { minimum_gap: GapLength, gap_unit: GapUnit, pays_days_off: Bool
 pub data Performer {
   number: Int,
   name: Text,
+  home: Place,
   is_kept: Bool = false,  // A kept performer is never released, however long the gap.
 }
 
 pub fn Performer.label(self) -> Text { "{@number} {@name}" }
 
-// `cast` is keyed by cast number, in rising order.
-pub data Rules { policy: Policy, cast: Map<Int, Performer> }
+// The company starts at `base`. `cast` is keyed by cast number, in rising order.
+pub data Rules { base: Place, policy: Policy, cast: Map<Int, Performer> }
 
 // The lines may come in any order.
 pub fn parse(text: Str) -> Rules {
   all = lines.split(text)
-  var cast = parse_cast(all)
+  base = parse_base(all)
+  var cast = parse_cast(all, base)
   for line in all {
     match line.keyword {
       "keep" => {
         line.check_form("keep | CAST NUMBER", 1, 1)
         cast[listed_number(cast, line, line.field(0))].is_kept = true
       }
-      "cast" | "minimum gap" | "days off" => {}
-      else =>
-        fail line.mistake("expected a line that starts with minimum gap, days off, cast or keep")
+      "base" | "cast" | "minimum gap" | "days off" => {}
+      else => fail line.mistake(
+        "expected a line that starts with base, minimum gap, days off, cast or keep"
+      )
     }
   }
 
-  Rules { policy: parse_policy(all), cast }
+  Rules { base, policy: parse_policy(all), cast }
 }
 
 // Reads a cast number, which has to be in the cast list, since a slip would lose someone's call.
@@ -48,14 +52,21 @@ pub fn listed_number(cast: Map<Int, Performer>, line: Line, text: Str) -> Int {
   number
 }
 
-fn parse_cast(all: [Line]) -> Map<Int, Performer> {
+fn parse_base(all: [Line]) -> Place {
+  line = setting(all, "base") else fail Mistake { message: "there's no \"base\" line" }
+  line.check_form("base | PLACE", 1, 1)
+  Place.named(line.field(0))
+}
+
+fn parse_cast(all: [Line], base: Place) -> Map<Int, Performer> {
   var performers = List<Performer>(), numbers = Set<Int>()
   for line in all {
     if line.keyword != "cast" { continue }
-    line.check_form("cast | NUMBER | NAME", 2, 2)
+    line.check_form("cast | NUMBER | NAME | HOME", 2, 3)
     number = line.cast_number(line.field(0))
     if not numbers.add(number) { fail line.mistake("cast number {number} is listed twice") }
-    performers.push(Performer { number, name: line.field(1) })
+    home = if line.field(2).is_empty() { base } else { Place.named(line.field(2)) }
+    performers.push(Performer { number, name: line.field(1), home })
   }
 
   performers.sort_by(performer => performer.number)

@@ -1,14 +1,17 @@
-const required = "minimum gap | 3 | shoot days\n"
+const required = "minimum gap | 3 | shoot days\nbase | London\n"
 
-// Returns what's wrong with the rules, after its line number.
+// Returns what's wrong with these rules and a base, after its line number.
 fn refusal(text: Str) -> Text {
-  _ = parse(text) catch mistake { return "{mistake.line else 0}: {mistake.message}" }
+  _ = parse("{text}\nbase | London") catch mistake {
+    return "{mistake.line else 0}: {mistake.message}"
+  }
+
   "accepted"
 }
 
 test "the policy is read, and days off are unpaid unless it says so" {
   expect parse(required).policy == Policy { minimum_gap: 3, gap_unit: :shoot_days }
-  expect parse("days off | Paid\nminimum gap | 10 | calendar days").policy
+  expect parse("days off | Paid\nminimum gap | 10 | calendar days\nbase | Bath").policy
     == Policy { minimum_gap: 10, gap_unit: :calendar_days, pays_days_off: true }
 }
 
@@ -18,9 +21,15 @@ test "the cast is put in order, and a line may name someone who's listed later" 
   expect rules.cast.values().map(performer => performer.is_kept) == [false, true]
 }
 
+test "a performer lives at the base, unless they're given a home" {
+  rules = parse(required + "cast | 1 | Ann\ncast | 2 | Bo | Oslo")
+  expect rules.cast.values().map(performer => performer.home.name) == ["London", "Oslo"]
+  expect parse("") fails Mistake { line: none, message: `there's no "base" line` }
+}
+
 test "the minimum gap has to be given once, in full" {
   expect refusal("") == `0: there's no "minimum gap" line`
-  expect refusal(required + "\n\nminimum gap | 4 | shoot days")
+  expect refusal("minimum gap | 3 | shoot days\nminimum gap | 4 | shoot days")
     .ends_with(`"minimum gap" is given twice`)
   expect refusal("minimum gap | 3")
     == `1: expected "minimum gap | NUMBER | calendar days or shoot days"`
@@ -31,7 +40,8 @@ test "the minimum gap has to be given once, in full" {
 }
 
 test "a mistake is refused with its line" {
-  expect refusal("days off | yes\n" + required) == `1: days off have to be "paid" or "unpaid"`
+  expect refusal("days off | yes\nminimum gap | 3 | shoot days")
+    == `1: days off have to be "paid" or "unpaid"`
   expect refusal("cast | 1 | Ann\ncast | 01 | Bo") == "2: cast number 1 is listed twice"
   expect refusal("cast | one | Ann") == `1: "one" isn't a cast number`
   expect refusal("cast | 1 |").starts_with(`1: expected "cast | NUMBER | NAME`)

@@ -1,6 +1,7 @@
 // A shooting schedule, as a run of calendar days that each hold their scenes.
 import time
 import ./pages { Eighths }
+import ./places { Place }
 
 // A scene, or the part of one that's shot on one day. `length` and `cast` are just that part's.
 pub data Scene {
@@ -10,11 +11,13 @@ pub data Scene {
   cast: List<Int>,
 }
 
-pub type DayKind = shoot | off
+pub type DayKind = shoot | off | move
 
-pub data Day { kind: DayKind, scenes: List<Scene> = [] }
+// `place` is where the company is at the end of the day. Only a move changes it.
+pub data Day { kind: DayKind, place: Place, scenes: List<Scene> = [] }
 
-// `days` has every calendar day from `first_day` on, so a day's position gives its date.
+// `days` has every calendar day from `first_day` on, so a day's position gives its date. It starts
+// and ends with a spare day off that isn't in the file, on which a performer may have to travel.
 pub data Schedule { first_day: time.DayNumber, days: List<Day> }
 
 pub fn Schedule.date(self, at: Size) -> time.Date { time.Date.from_day_number(@first_day + at) }

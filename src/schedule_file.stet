@@ -2,8 +2,9 @@
 import time
 import ./lines { Line, Mistake }
 import ./pages { Eighths }
+import ./places { Place }
 import ./rules { Rules }
-import ./schedule { Day, DayKind, Scene, Schedule }
+import ./schedule { Day, Scene, Schedule }
 
 // A scene, and where it was written.
 data Strip { line: Line, scene: Scene }
@@ -11,7 +12,8 @@ data Strip { line: Line, scene: Scene }
 pub fn parse(text: Str, production: Rules) -> Schedule {
   all = lines.split(text)
   first = all.first() else fail Mistake { message: "the schedule has no days" }
-  var plan = Schedule { first_day: parse_first_day(first), days: [] }
+  first_day = day_in_calendar(first, parse_start(first) - 1)
+  var plan = Schedule { first_day, days: [Day { kind: :off, place: production.base }] }
   var strips = List<Strip>()
   for line in all {
     if line.keyword == "scene" {
@@ -21,19 +23,20 @@ pub fn parse(text: Str, production: Rules) -> Schedule {
       day.scenes.push(scene)
       strips.push(Strip { line, scene })
     } else {
-      day = parse_day(line)
+      day = parse_day(line, plan.days[plan.days.size - 1].place)
       check_date(line, plan.first_day + plan.days.size)
       plan.days.push(day)
     }
   }
 
+  plan.days.push(Day { kind: :off, place: plan.days[plan.days.size - 1].place })
   check_total_fits(strips)
   check_repeats(strips)
   check_parts(strips)
   plan
 }
 
-fn parse_first_day(line: Line) -> time.DayNumber {
+fn parse_start(line: Line) -> time.DayNumber {
   if line.keyword == "scene" or line.field(0).is_empty() {
     fail line.mistake("the schedule has to start with a date, as in \"day | 2027-03-01\"")
   }
@@ -41,26 +44,43 @@ fn parse_first_day(line: Line) -> time.DayNumber {
   line.date(line.field(0)).day_number()
 }
 
-fn parse_day(line: Line) -> Day {
-  kind: DayKind = match line.keyword {
-    "day" => :shoot
-    "off" => :off
-    else => fail line.mistake("expected a line that starts with day, off or scene")
-  }
+// `place` is where the company was the day before.
+fn parse_day(line: Line, place: Place) -> Day {
+  match line.keyword {
+    "day" | "off" => {
+      line.check_form("{line.keyword} | DATE | NOTE", 0, 2)
+      Day { kind: if line.keyword == "day" { :shoot } else { :off }, place }
+    }
+    "move" => {
+      if line.fields.size != 2 or line.field(1).is_empty() {
+        fail line.mistake("expected \"move | DATE | PLACE\", where DATE may be blank")
+      }
 
-  line.check_form("{line.keyword} | DATE | NOTE", 0, 2)
-  Day { kind }
+      destination = Place.named(line.field(1))
+      if destination.key == place.key {
+        fail line.mistake("the company is already in {place.name}")
+      }
+
+      Day { kind: :move, place: destination }
+    }
+    else => fail line.mistake("expected a line that starts with day, off, move or scene")
+  }
 }
 
 // A day's date is optional, since it follows from the day before. One that's given has to agree, so
 // that a slip in a date can't open a gap and release the cast.
 fn check_date(line: Line, day_number: Int) {
-  due = time.DayNumber.of(day_number) else fail line.mistake("the calendar ends at year 9999")
-  expected = time.Date.from_day_number(due)
+  _ = day_in_calendar(line, day_number + 1)  // There has to be a day left to travel home on.
+  expected = time.Date.from_day_number(day_number)
   written = line.field(0)
   if not written.is_empty() and line.date(written) != expected {
     fail line.mistake("this day is {expected}, not {written}: each day needs one line, in order")
   }
+}
+
+fn day_in_calendar(line: Line, day_number: Int) -> time.DayNumber {
+  time.DayNumber.of(day_number)
+    else fail line.mistake("a schedule has to fit between 0000-01-02 and 9999-12-30")
 }
 
 fn parse_scene(line: Line, production: Rules) -> Scene {

@@ -1,7 +1,8 @@
 const monday = "day | 2027-03-01\n"
 
 fn read(text: Str) -> Schedule {
-  parse(text, rules.parse("minimum gap | 3 | shoot days\ncast | 1 | Ann\ncast | 2 | Bo"))
+  cast = "cast | 1 | Ann\ncast | 2 | Bo"
+  parse(text, rules.parse("base | London\nminimum gap | 3 | shoot days\n{cast}"))
 }
 
 // Returns what's wrong with the schedule, after its line number.
@@ -20,10 +21,10 @@ test "scenes belong to the day above them, and dates follow on" {
     day
     scene | 3 | 6/8 | 2 1
     """)
-  expect plan.days.map(day => day.kind) == [:shoot, :off, :shoot, :shoot]
-  expect "{plan.date(3)}" == "2028-03-02"
-  expect plan.days[0].scenes.map(scene => (scene.number, scene.cast)) == [("1A", [1, 2]), ("2", [])]
-  expect plan.days.map(day => day.length()) == [26, 0, 0, 6]
+  expect plan.days.map(day => day.kind) == [:off, :shoot, :off, :shoot, :shoot, :off]
+  expect "{plan.date(4)}" == "2028-03-02"
+  expect plan.days[1].scenes.map(scene => (scene.number, scene.cast)) == [("1A", [1, 2]), ("2", [])]
+  expect plan.days.map(day => day.length()) == [0, 26, 0, 0, 6, 0]
   expect plan.length() == 32
 }
 
@@ -38,7 +39,23 @@ test "a date can't be skipped, repeated or out of order" {
   date = each("2027-03-03", "2027-03-01", "2027-02-28", "2207-03-02")
   expect refusal("{monday}day | {date}")
     == "2: this day is 2027-03-02, not {date}: each day needs one line, in order"
-  expect refusal("day | 9999-12-30\nday\nday").ends_with("the calendar ends at year 9999")
+}
+
+test "the calendar has to have a day to travel on at each end" {
+  limits = "a schedule has to fit between 0000-01-02 and 9999-12-30"
+  expect refusal("day | 0000-01-01") == "1: {limits}"
+  expect refusal("day | 9999-12-30\nday") == "2: {limits}"
+  expect refusal("day | {each("0000-01-02", "9999-12-30")}") == "accepted"
+}
+
+test "a move takes a day, and the company stays where it went" {
+  plan = read(monday + "move | | Lisbon\nday")
+  expect plan.days.map(day => day.place.name) == ["London", "London", "Lisbon", "Lisbon", "Lisbon"]
+  expect refusal(monday + "move | Lisbon")
+    == `2: expected "move | DATE | PLACE", where DATE may be blank`
+  expect refusal(monday + "move | | LONDON") == "2: the company is already in London"
+  expect refusal(monday + "move | | Oslo\nscene | 1 | 1")
+    == `3: a scene has to be under a "day" line`
 }
 
 test "a mistake in a scene is refused with its line" {
@@ -61,8 +78,8 @@ test "pages that add up to too many to count are refused" {
 
 test "a scene shot over two days is counted in its declared parts" {
   plan = read(monday + "scene | 7 | 1 3/8 of 3 | 1, 2\nday\nscene | 7 | 1 5/8 of 3 | 2")
-  expect plan.days.map(day => day.length()) == [11, 13]
-  expect plan.days.map(day => day.scenes[0].cast) == [[1, 2], [2]]
+  expect plan.days.map(day => day.length()) == [0, 11, 13, 0]
+  expect plan.days[1..3].map(day => day.scenes[0].cast) == [[1, 2], [2]]
   expect plan.length() == 24
   expect plan.scene_count() == 1
 }
