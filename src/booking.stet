@@ -1,4 +1,5 @@
 // Works out what one performer does on each day of a schedule.
+import ./booking_spec { due_in_gap, due_outside, earns_release, follows_rules, has_scene, is_gap }
 import ./rules { Performer, Policy, Rules }
 import ./schedule { Day }
 
@@ -28,9 +29,56 @@ pub fn book_cast(days: [Day], production: Rules) -> List<Booking> {
 
 // Returns the performer's status on each of the days.
 pub fn book(days: [Day], performer: Performer, policy: Policy) -> List<Status> {
+  claim result.size == days.size
+
+  // A performer works on the days that have their scenes, and on no others.
+  claim every at in 0..days.size { (result[at] == :work) == has_scene(days[at], performer) }
+
+  // Each day between two work days is held, released or traveled as the rules say.
+  claim every previous: Int, next: Int {
+    if is_gap(days, previous, next, performer) {
+      follows_rules(result, days, previous, next, performer, policy)
+    }
+  }
+
+  // Before the start and after the finish there's nothing but the journey from home and back.
+  claim every at in 0..days.size {
+    if every earlier in 0..at + 1 { not has_scene(days[earlier], performer) } {
+      result[at] == due_outside(days, at + 1, performer)
+    }
+  }
+
+  claim every at in 0..days.size {
+    if every later in at..days.size { not has_scene(days[later], performer) } {
+      result[at] == due_outside(days, at - 1, performer)
+    }
+  }
+
   var statuses = List.filled(days.size, Status.outside)
   var last_worked: Size? = none
   for at, day in days {
+    invariant statuses.size == days.size
+    invariant if last_worked is some(last) { last < at and has_scene(days[last], performer) }
+    invariant every later in (last_worked else -1) + 1..days.size {
+      statuses[later] == :outside and (later >= at or not has_scene(days[later], performer))
+    }
+
+    invariant every done in 0..at {
+      (statuses[done] == :work) == has_scene(days[done], performer)
+    }
+
+    invariant every previous: Int, next: Int {
+      if next < at and is_gap(days, previous, next, performer) {
+        follows_rules(statuses, days, previous, next, performer, policy)
+      }
+    }
+
+    invariant every done in 0..(last_worked else 0) {
+      if every earlier in 0..done + 1 { not has_scene(days[earlier], performer) } {
+        statuses[done] == due_outside(days, done + 1, performer)
+      }
+    }
+
     if not day.calls(performer.number) { continue }
     statuses[at] = :work
     if last_worked is some(previous) {
@@ -58,25 +106,54 @@ fn fill_gap(
   performer: Performer,
   policy: Policy,
 ) {
+  require previous < next < days.size, statuses.size == days.size
+  claim follows_rules(statuses, days, previous, next, performer, policy)
+  claim every at in 0..statuses.size { previous < at < next or statuses[at] == (old statuses)[at] }
+
+  gap = plan_gap(days, previous, next, performer, policy)
+  for at in previous + 1..next {
+    invariant every done in previous + 1..at {
+      statuses[done] == due_in_gap(days, previous, next, performer, policy, done)
+    }
+
+    invariant every other in 0..statuses.size {
+      previous < other < next or statuses[other] == (old statuses)[other]
+    }
+
+    statuses[at] = gap.status(days, at, policy)
+  }
+}
+
+// How a performer spends the days between two work days.
+type Gap = released(free_start: Int, free_end: Int) | held(travel_day: Int?)
+
+fn plan_gap(days: [Day], previous: Size, next: Size, performer: Performer, policy: Policy) -> Gap {
+  require previous < next < days.size
+  claim (result is :released(_, _)) == earns_release(days, previous, next, performer, policy)
+  claim every at in previous + 1..next {
+    result.status(days, at, policy) == due_in_gap(days, previous, next, performer, policy, at)
+  }
+
   // A released performer goes home, and the days spent getting there and back aren't free.
   free_start = if is_away(days[previous], performer) { previous + 2 } else { previous + 1 }
   free_end = if is_away(days[next], performer) { next - 1 } else { next }
   has_free_days = free_start < free_end
   if not performer.is_kept and has_free_days and meets_minimum(days[free_start..free_end], policy) {
-    for at in previous + 1..next {
-      statuses[at] = if free_start <= at < free_end { :released } else { :travel }
-    }
-
-    return
+    return :released(free_start, free_end)
   }
 
-  for at in previous + 1..next { statuses[at] = held(days[at], policy) }
-
   // A held performer stays put until the company makes the move that takes it to their next scene.
-  if days[previous].place.key != days[next].place.key {
-    last_move = days[previous + 1..next].find_last_where(day => day.kind == :move)
-      else panic("only a move changes the company's place")
-    statuses[previous + 1 + last_move] = :travel
+  if days[previous].place.key == days[next].place.key { return :held(none) }
+  last_move = days[previous + 1..next].find_last_where(day => day.kind == :move)
+    else panic("only a move changes the company's place")
+  :held(previous + 1 + last_move)
+}
+
+fn Gap.status(self, days: [Day], at: Size, policy: Policy) -> Status {
+  match self {
+    :released(free_start, free_end) => if free_start <= at < free_end { :released } else { :travel }
+    :held(travel_day) if travel_day == at => :travel
+    :held(_) => if days[at].kind == :off and not policy.pays_days_off { :rest } else { :hold }
   }
 }
 
@@ -89,10 +166,6 @@ fn meets_minimum(free_days: [Day], policy: Policy) -> Bool {
   }
 
   length >= policy.minimum_gap
-}
-
-fn held(day: Day, policy: Policy) -> Status {
-  if day.kind == :off and not policy.pays_days_off { :rest } else { :hold }
 }
 
 // Returns the letters that a Day Out of Days chart uses for this day, such as SW for "start work".

@@ -1,0 +1,80 @@
+// The terms that booking's claims use. They're written from the rules, and call none of its code.
+import ./booking { Status }
+import ./rules { Performer, Policy }
+import ./schedule { Day }
+
+pub spec fn has_scene(day: Day, performer: Performer) -> Bool {
+  any scene in day.scenes { scene.cast.has(performer.number) }
+}
+
+pub spec fn is_home(day: Day, performer: Performer) -> Bool { day.place.key == performer.home.key }
+
+// The performer has scenes on these two days, and on none between them.
+pub spec fn is_gap(days: [Day], previous: Int, next: Int, performer: Performer) -> Bool {
+  0 <= previous < next < days.size
+    and has_scene(days[previous], performer)
+    and has_scene(days[next], performer)
+    and every at in previous + 1..next { not has_scene(days[at], performer) }
+}
+
+pub spec fn counts_toward_gap(day: Day, policy: Policy) -> Bool {
+  policy.gap_unit == :calendar_days or day.kind == :shoot
+}
+
+// The gap meets the minimum, without the days that it would take to go home and come back.
+pub spec fn earns_release(
+  days: [Day],
+  previous: Int,
+  next: Int,
+  performer: Performer,
+  policy: Policy,
+) -> Bool {
+  if not 0 <= previous < next < days.size { return false }
+  whole = days[previous + 1..next].count(day => counts_toward_gap(day, policy))
+  going = not is_home(days[previous], performer) and counts_toward_gap(days[previous + 1], policy)
+  coming = not is_home(days[next], performer) and counts_toward_gap(days[next - 1], policy)
+  not performer.is_kept and whole - Int(going) - Int(coming) >= policy.minimum_gap
+}
+
+// The status that the rules give to a day in a gap.
+pub spec fn due_in_gap(
+  days: [Day],
+  previous: Int,
+  next: Int,
+  performer: Performer,
+  policy: Policy,
+  at: Int,
+) -> Status {
+  if not 0 <= previous < at < next < days.size { return :outside }
+  if earns_release(days, previous, next, performer, policy) {
+    is_going = at == previous + 1 and not is_home(days[previous], performer)
+    is_coming = at == next - 1 and not is_home(days[next], performer)
+    return if is_going or is_coming { :travel } else { :released }
+  }
+
+  is_last_move = days[at].kind == :move
+    and every later in at + 1..next { days[later].kind != :move }
+  if is_last_move and days[previous].place.key != days[next].place.key { return :travel }
+  if days[at].kind == :off and not policy.pays_days_off { :rest } else { :hold }
+}
+
+pub spec fn follows_rules(
+  statuses: [Status],
+  days: [Day],
+  previous: Int,
+  next: Int,
+  performer: Performer,
+  policy: Policy,
+) -> Bool {
+  0 <= previous < next < statuses.size and every at in previous + 1..next {
+    statuses[at] == due_in_gap(days, previous, next, performer, policy, at)
+  }
+}
+
+// The status of a day before the start or after the finish, where `neighbor` is the next day in.
+pub spec fn due_outside(days: [Day], neighbor: Int, performer: Performer) -> Status {
+  is_work_away = 0 <= neighbor < days.size
+    and has_scene(days[neighbor], performer)
+    and not is_home(days[neighbor], performer)
+  if is_work_away { :travel } else { :outside }
+}
