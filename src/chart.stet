@@ -3,12 +3,13 @@ import printf
 import unicode
 import zone
 import ./booking { Booking }
+import ./clashes
 import ./pages
 import ./schedule { Schedule }
 
 const key = """
   S start, W work, F finish, H hold, T travel, D drop (released), P pickup
-  / unpaid day off
+  / unpaid day off, ! clash with an unavailable date
 
   """
 
@@ -62,8 +63,8 @@ fn week(plan: Schedule, bookings: [Booking], titles: [Text], start: Size, end: S
   ]
 
   for booked in bookings {
-    cells = row(booked.performer.label(), start, end, at => booking.code(booked.statuses, at))
-    if cells[1..].any(cell => not cell.is_empty()) { rows.push(cells) }
+    cells = row(booked.performer.label(), start, end, at => cell(plan, booked, at))
+    if cells[1..].any(text => not text.is_empty()) { rows.push(cells) }
   }
 
   var text = unicode.format_table(rows, [])
@@ -78,9 +79,14 @@ fn week(plan: Schedule, bookings: [Booking], titles: [Text], start: Size, end: S
   text
 }
 
-fn row(title: Str, start: Size, end: Size, cell: fn(Size) -> Text) -> List<Text> {
+fn cell(plan: Schedule, booked: Booking, at: Size) -> Text {
+  code = booking.code(booked.statuses, at)
+  if clashes.is_clash(plan, booked, at) { "{code}!" } else { code }
+}
+
+fn row(title: Str, start: Size, end: Size, text_at: fn(Size) -> Text) -> List<Text> {
   var cells: List<Text> = [title]
-  for at in start..end { cells.push(cell(at)) }
+  for at in start..end { cells.push(text_at(at)) }
   cells
 }
 

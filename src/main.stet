@@ -6,6 +6,7 @@ import io
 import system
 import ./booking
 import ./chart
+import ./clashes
 import ./lines { Mistake }
 import ./rules
 import ./schedule_file
@@ -20,6 +21,9 @@ Options is cli.Cli { rules as "RULES", schedule as "SCHEDULE" }
 
 type BadInput { message: Text }
 
+data Report { text: Text, has_clashes: Bool }
+
+const exit_clashes: u8 = 1
 const exit_bad_input: u8 = 2
 const exit_output_lost: u8 = 3
 
@@ -31,21 +35,23 @@ fn load<T: Owned>(file: cli.File, parse: fn(Str) -> T fails Mistake) -> T {
   }
 }
 
-fn run(options: Options) -> Text {
+fn run(options: Options) -> Report {
   production = load(options.rules, text => rules.parse(text))
   plan = load(options.schedule, text => schedule_file.parse(text, production))
-  chart.report(plan, booking.book_cast(plan.days, production))
+  bookings = booking.book_cast(plan.days, production)
+  sections = [chart.report(plan, bookings), clashes.report("Clashes", plan, bookings)]
+  Report { text: sections.join("\n"), has_clashes: clashes.exist(plan, bookings) }
 }
 
 fn main() -> u8 {
   options = cli.read<Options>("dood") catch e { return cli.report(e) }
-  output = run(options) catch e {
+  report = run(options) catch e {
     return io.report(exit_bad_input, "dood: {system.unquoted_line(e.message)}")
   }
 
-  io.with_stdout(add => add(output)) catch e {
+  io.with_stdout(add => add(report.text)) catch e {
     return io.report(exit_output_lost, "dood: the output is incomplete: {e}")
   }
 
-  0
+  if report.has_clashes { exit_clashes } else { 0 }
 }

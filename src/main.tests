@@ -47,7 +47,7 @@ test "the chart has a block for each week, and then the totals" with scenarios {
         2 Bo      WF      T
 
         S start, W work, F finish, H hold, T travel, D drop (released), P pickup
-        / unpaid day off
+        / unpaid day off, ! clash with an unavailable date
 
         Cast   Start       Finish      Work  Hold  Travel  Paid  Pages
         1 Ann  2027-04-29  2027-04-30     2     0       0     2  2 7/8
@@ -55,6 +55,8 @@ test "the chart has a block for each week, and then the totals" with scenarios {
         3 Cy   -           -              0     0       0     0      0
 
         Shoot days: 3. Scenes: 3. Pages: 4 3/8.
+
+        Clashes: none.
 
         """,
     }
@@ -70,5 +72,32 @@ test "bad input is named, and nothing else is printed" with scenarios {
     expect run_command("rules stranger")
       == refused("stranger:2: cast number 9 isn't in the cast list")
     expect run_command("rules").exit_code == 2
+  })
+}
+
+test "work, hold and travel on an unavailable date all clash, but a free day doesn't"
+    with scenarios {
+  with_files(() => {
+    write_file(
+      "busy",
+      """
+        {rules_text}
+        unavailable | 1 | 2027-05-01..9999-12-31
+        unavailable | 2 | 2027-04-30 .. 2027-05-03 | wedding
+        unavailable | 2 | 2027-05-03 | dentist
+        unavailable | 2 | 2027-05-04
+        """,
+    )
+    run = run_command("busy plan")
+    expect run.exit_code == 1
+    expect run.stdout.contains("2 Bo      SW      H!      T!      /\n")
+    expect run.stdout.ends_with("""
+      Clashes: 4
+        2 Bo: hold on Fri 2027-04-30, but unavailable (wedding)
+        2 Bo: travel on Sat 2027-05-01, but unavailable (wedding)
+        2 Bo: work on Mon 2027-05-03, but unavailable (wedding; dentist)
+        2 Bo: travel on Tue 2027-05-04, but unavailable
+
+      """)
   })
 }

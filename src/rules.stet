@@ -1,4 +1,5 @@
 // The production's rules file: its cast, and when they're held or released.
+import time
 import ./lines { Line, Mistake }
 import ./places { Place }
 
@@ -9,11 +10,17 @@ pub type GapLength = Int where it >= 1
 
 pub data Policy { minimum_gap: GapLength, gap_unit: GapUnit, pays_days_off: Bool = false }
 
+// A run of dates on which a performer is unavailable, including both ends.
+pub data Absence { first_day: time.DayNumber, last_day: time.DayNumber, reason: Text }
+
+pub fn Absence.covers(self, day: Int) -> Bool { @first_day <= day <= @last_day }
+
 pub data Performer {
   number: Int,
   name: Text,
   home: Place,
   is_kept: Bool = false,  // A kept performer is never released, however long the gap.
+  absences: List<Absence> = [],
 }
 
 pub fn Performer.label(self) -> Text { "{@number} {@name}" }
@@ -32,9 +39,13 @@ pub fn parse(text: Str) -> Rules {
         line.check_form("keep | CAST NUMBER", 1, 1)
         cast[listed_number(cast, line, line.field(0))].is_kept = true
       }
+      "unavailable" => {
+        line.check_form("unavailable | CAST NUMBER | DATE or DATE..DATE | REASON", 2, 3)
+        cast[listed_number(cast, line, line.field(0))].absences.push(parse_absence(line))
+      }
       "base" | "cast" | "minimum gap" | "days off" => {}
       else => fail line.mistake(
-        "expected a line that starts with base, minimum gap, days off, cast or keep"
+        "expected a line that starts with base, minimum gap, days off, cast, keep or unavailable"
       )
     }
   }
@@ -71,6 +82,14 @@ fn parse_cast(all: [Line], base: Place) -> Map<Int, Performer> {
 
   performers.sort_by(performer => performer.number)
   Map.of(performers, performer => (performer.number, performer))
+}
+
+fn parse_absence(line: Line) -> Absence {
+  (start, end) = line.field(1).cut_text("..")
+  first = line.date(start.trim())
+  last = line.date((end else start).trim())
+  if last < first { fail line.mistake("these dates end before they start") }
+  Absence { first_day: first.day_number(), last_day: last.day_number(), reason: line.field(2) }
 }
 
 fn parse_policy(all: [Line]) -> Policy {

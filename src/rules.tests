@@ -48,3 +48,10 @@ test "a mistake is refused with its line" {
   expect refusal("keep | 1") == "1: cast number 1 isn't in the cast list"
   expect refusal("kepe | 1").starts_with("1: expected a line that starts with")
 }
+
+test "unavailable dates have to be real, in order, and for someone in the cast" {
+  ann = "cast | 1 | Ann\nunavailable | "
+  expect refusal(ann + "1 | 2027-03-02..2027-03-01") == "2: these dates end before they start"
+  expect refusal(ann + "1 | 2027-03-02..") == `2: "" isn't a date such as 2027-03-01`
+  expect refusal(ann + "2 | 2027-03-02") == "2: cast number 2 isn't in the cast list"
+}

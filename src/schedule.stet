@@ -1,5 +1,6 @@
 // A shooting schedule, as a run of calendar days that each hold their scenes.
 import time
+import zone
 import ./pages { Eighths }
 import ./places { Place }
 
@@ -21,6 +22,11 @@ pub data Day { kind: DayKind, place: Place, scenes: List<Scene> = [] }
 pub data Schedule { first_day: time.DayNumber, days: List<Day> }
 
 pub fn Schedule.date(self, at: Size) -> time.Date { time.Date.from_day_number(@first_day + at) }
+
+// Writes a day as in "Mon 2027-03-01".
+pub fn show_day(day: time.DayNumber) -> Text {
+  zone.format("%a %F", time.Date.from_day_number(day).start_of_day())
+}
 
 pub fn Day.calls(self, cast_number: Int) -> Bool {
   @scenes.any(scene => scene.cast.has(cast_number))

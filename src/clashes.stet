@@ -1,0 +1,51 @@
+// Finds the days on which a performer is booked but has said that they're unavailable.
+import printf
+import ./booking { Booking }
+import ./schedule { Schedule }
+
+pub fn is_clash(plan: Schedule, booked: Booking, at: Size) -> Bool {
+  booked.statuses[at].is_booked()
+    and booked.performer.absences.any(absence => absence.covers(plan.first_day + at))
+}
+
+// Returns the positions of the days that clash, in order.
+pub fn find(plan: Schedule, booked: Booking) -> List<Size> {
+  claim every at in result { at < booked.statuses.size }
+  claim every at in 0..booked.statuses.size {
+    is_needed = booked.statuses[at] is :work | :hold | :travel
+    is_unavailable = any absence in booked.performer.absences {
+      absence.first_day <= plan.first_day + at <= absence.last_day
+    }
+
+    result.has(at) == (is_needed and is_unavailable)
+  }
+
+  var found = List<Size>()
+  for at in 0..booked.statuses.size {
+    if is_clash(plan, booked, at) { found.push(at) }
+  }
+
+  found
+}
+
+pub fn exist(plan: Schedule, bookings: [Booking]) -> Bool {
+  bookings.any(booked => not find(plan, booked).is_empty())
+}
+
+// Lists every clash under `title`, or says that there are none.
+pub fn report(title: Str, plan: Schedule, bookings: [Booking]) -> Text {
+  found = bookings.flat_map(booked => find(plan, booked).map(at => describe(plan, booked, at)))
+  if found.is_empty() { return "{title}: none.\n" }
+  "{title}: {found.size}\n{found.join("")}"
+}
+
+fn describe(plan: Schedule, booked: Booking, at: Size) -> Text {
+  day = plan.first_day + at
+  reasons = booked.performer.absences
+    .filter(absence => absence.covers(day) and not absence.reason.is_empty())
+    .map(absence => absence.reason)
+  why = if reasons.is_empty() { "" } else { " ({reasons.join("; ")})" }
+  what = "{booked.statuses[at].name} on {schedule.show_day(day)}"
+  line = "{booked.performer.label()}: {what}, but unavailable{why}"
+  "  {printf.replace_control_chars(line)}\n"
+}
