@@ -1,23 +1,30 @@
-// dood RULES SCHEDULE
+// dood RULES SCHEDULE [REVISED]
 //
-// Prints a shooting schedule's Day Out of Days. Only this module reads files or prints.
+// Prints a shooting schedule's Day Out of Days, or who must be told about a revised one. Only this
+// module reads files or prints.
 import cli
 import io
 import system
 import ./booking
+import ./changes
 import ./chart
 import ./clashes
 import ./lines { Mistake }
-import ./rules
+import ./rules { Rules }
+import ./schedule { Schedule }
 import ./schedule_file
 
-// Prints each performer's days.
+// Prints each performer's work, hold and travel days. Exits with 1 if anyone is booked on a date
+// when they're unavailable.
 data Options {
   rules: cli.File,     // the cast, and the production's rules for holding them
   schedule: cli.File,  // the shooting schedule
+  revised: cli.File?,  // a second schedule: list who must be told about the change
 }
 
-Options is cli.Cli { rules as "RULES", schedule as "SCHEDULE" }
+Options is cli.Cli {
+  rules as "RULES", schedule as "SCHEDULE", revised as "REVISED"
+}
 
 type BadInput { message: Text }
 
@@ -38,9 +45,26 @@ fn load<T: Owned>(file: cli.File, parse: fn(Str) -> T fails Mistake) -> T {
 fn run(options: Options) -> Report {
   production = load(options.rules, text => rules.parse(text))
   plan = load(options.schedule, text => schedule_file.parse(text, production))
+  file = options.revised else return day_out_of_days(plan, production)
+  reshuffle(plan, load(file, text => schedule_file.parse(text, production)), production)
+}
+
+fn day_out_of_days(plan: Schedule, production: Rules) -> Report {
   bookings = booking.book_cast(plan.days, production)
   sections = [chart.report(plan, bookings), clashes.report("Clashes", plan, bookings)]
   Report { text: sections.join("\n"), has_clashes: clashes.exist(plan, bookings) }
+}
+
+// Lists both schedules' clashes, but only those that remain decide the exit code.
+fn reshuffle(plan: Schedule, revised: Schedule, production: Rules) -> Report {
+  bookings = booking.book_cast(plan.days, production)
+  revised_bookings = booking.book_cast(revised.days, production)
+  sections = [
+    changes.report(plan, bookings, revised, revised_bookings),
+    clashes.report("Clashes before", plan, bookings),
+    clashes.report("Clashes now", revised, revised_bookings),
+  ]
+  Report { text: sections.join("\n"), has_clashes: clashes.exist(revised, revised_bookings) }
 }
 
 fn main() -> u8 {

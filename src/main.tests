@@ -101,3 +101,27 @@ test "work, hold and travel on an unavailable date all clash, but a free day doe
       """)
   })
 }
+
+test "a comparison lists both schedules' clashes, and fails only if one remains" with scenarios {
+  with_files(() => {
+    write_file("busy", "{rules_text}\nunavailable | 3 | 2027-05-03")
+    write_file("revised", schedule_text + ", 3")
+    clash = "  3 Cy: work on Mon 2027-05-03, but unavailable\n"
+
+    made = run_command("busy plan revised")
+    expect made.exit_code == 1
+    expect made.stdout.starts_with("Must be told: 3 Cy\n")
+    expect made.stdout.ends_with("Clashes before: none.\n\nClashes now: 1\n{clash}")
+
+    cleared = run_command("busy revised plan")
+    expect cleared.exit_code == 0
+    expect cleared.stdout.ends_with("Clashes before: 1\n{clash}\nClashes now: none.\n")
+
+    expect run_command("busy revised revised") == CommandResult {
+      exit_code: 1,
+      stdout: "Nobody needs to be told.\n\nClashes before: 1\n{clash}\nClashes now: 1\n{clash}",
+    }
+
+    expect run_command("busy plan missing") == refused("missing: no such file or folder")
+  })
+}

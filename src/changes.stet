@@ -1,0 +1,130 @@
+// Compares two schedules by date, to find who must be told about a reshuffle.
+import printf
+import ./booking { Booking, Status }
+import ./pages { Eighths }
+import ./schedule { Day, Scene, Schedule }
+
+// One performer's days under one schedule.
+data Diary { plan: read Schedule, booked: read Booking }
+
+// All that a performer needs to know about one date.
+type Duty = free | hold | travel | work(place_key: Text, scenes: List<Call>)
+
+// What they have to learn for a scene. Who else is in it doesn't concern them.
+data Call { number: Text, length: Eighths, part_of: Eighths? }
+
+fn Diary.end_day(self) -> Int { @plan.first_day + @booked.statuses.size }
+
+// The two schedules may cover different dates, so this takes any date.
+fn Diary.status(self, day: Int) -> Status {
+  if @plan.first_day <= day < @end_day() {
+    @booked.statuses[day - @plan.first_day]
+  } else {
+    :outside
+  }
+}
+
+fn Diary.day(self, day: Int) -> read Day { @plan.days[day - @plan.first_day] }
+
+fn Diary.calls(self, day: Int) -> List<Call> {
+  @day(day).scenes
+    .filter(scene => scene.cast.has(@booked.performer.number))
+    .map(scene => Call { number: scene.number, length: scene.length, part_of: scene.part_of })
+}
+
+fn Diary.duty(self, day: Int) -> Duty {
+  match @status(day) {
+    :outside | :rest | :released => :free
+    :hold => :hold
+    :travel => :travel
+    :work => {
+      // The order of scenes within a day is a matter for the call sheet.
+      var calls = @calls(day)
+      calls.sort_by(call => (call.number[..], call.length))
+      :work(@day(day).place.key, calls)
+    }
+  }
+}
+
+// Returns the dates on which the performer's duty differs, in order.
+fn changed_days(before: Diary, after: Diary) -> List<Int> {
+  claim every day: Int { result.has(day) == (before.duty(day) != after.duty(day)) }
+
+  // Nobody gains or loses a work, hold or travel day without being told.
+  claim every day: Int {
+    if before.status(day) is :work | :hold | :travel
+        or after.status(day) is :work | :hold | :travel {
+      before.status(day) == after.status(day) or result.has(day)
+    }
+  }
+
+  var changed = List<Int>()
+  for day in min(before.plan.first_day, after.plan.first_day)..max(
+    before.end_day(),
+    after.end_day(),
+  ) {
+    if before.duty(day) != after.duty(day) { changed.push(day) }
+  }
+
+  changed
+}
+
+// Both lists of bookings are for the same cast, in the same order.
+pub fn report(
+  old_plan: Schedule,
+  old_bookings: [Booking],
+  new_plan: Schedule,
+  new_bookings: [Booking],
+) -> Text {
+  require old_bookings.size == new_bookings.size
+
+  var names = List<Text>(), notices = List<Text>()
+  for at, booked in new_bookings {
+    before = Diary { plan: old_plan, booked: old_bookings[at] }
+    after = Diary { plan: new_plan, booked }
+    changed = changed_days(before, after)
+    if changed.is_empty() { continue }
+    names.push(booked.performer.label())
+    notices.push(notice(before, after, changed))
+  }
+
+  if names.is_empty() { return "Nobody needs to be told.\n" }
+  ([printable_line("Must be told: {names.join(", ")}")] + notices).join("\n")
+}
+
+fn notice(before: Diary, after: Diary, changed: [Int]) -> Text {
+  var text = printable_line(after.booked.performer.label())
+  for day in changed {
+    change = "{before.describe(day)} -> {after.describe(day)}"
+    text.add(printable_line("  {schedule.show_day(day)}  {change}"))
+  }
+
+  statuses: List<Status> = [:work, :hold, :travel]
+  counts = statuses.map(status => {
+    "{status.name} {show_count(before.booked.count(status), after.booked.count(status))}"
+  })
+
+  paid = show_count(before.booked.paid_days(), after.booked.paid_days())
+  text + "  Days: {counts.join(", ")}, paid {paid}\n"
+}
+
+fn Diary.describe(self, day: Int) -> Text {
+  match @status(day) {
+    :outside | :rest => "free"
+    :released => "released"
+    :hold => "hold"
+    :travel => "travel"
+    :work => "work in {@day(day).place.name} on {@calls(day).map(call => call.show()).join(", ")}"
+  }
+}
+
+fn Call.show(self) -> Text {
+  whole = if @part_of is some(length) { " of {pages.show(length)}" } else { "" }
+  "sc. {@number} ({pages.show(@length)}{whole})"
+}
+
+fn show_count(before: Int, after: Int) -> Text {
+  if before == after { "{after}" } else { "{before} -> {after}" }
+}
+
+fn printable_line(text: Str) -> Text { "{printf.replace_control_chars(text)}\n" }
