@@ -1,5 +1,7 @@
 // These tests run the real main on a simulated machine.
+import zone
 import server/scenarios { CommandResult, run_command, write_file }
+import ./model { Shoot, Step, Terms }
 
 const rules_text = """
   base | London
@@ -124,4 +126,140 @@ test "a comparison lists both schedules' clashes, and fails only if one remains"
 
     expect run_command("busy plan missing") == refused("missing: no such file or folder")
   })
+}
+
+// Reads a performer's cell off the printed chart, by the column that's under the date's heading.
+fn printed_cell(output: Str, name: Str, day: Int) -> Text {
+  heading = zone.format("%a %d", model.date(day).start_of_day())
+  for block in output.split_text("\n\n") {
+    rows = block.lines()
+    column = rows[0].find_bytes(heading) else continue
+    row = rows.first_where(line => line.starts_with(name)) else return ""
+    return if column < row.size { row[column..].first_bytes(heading.size).trim() } else { "" }
+  }
+
+  ""
+}
+
+fn expected_clashes(terms: Terms, shoot: Shoot) -> List<Text> {
+  var found = List<Text>()
+  for who, name in model.names {
+    for day in 0..shoot.end() {
+      if terms.is_unavailable(who, day) and shoot.booking(terms, who, day) is some(what) {
+        when = zone.format("%a %Y-%m-%d", model.date(day).start_of_day())
+        found.push("  {name}: {what} on {when}, but unavailable")
+      }
+    }
+  }
+
+  found
+}
+
+fn expected_totals(terms: Terms, shoot: Shoot, who: Int) -> Text {
+  var worked = List<Text>(), holds = 0, travels = 0, eighths = 0
+  for day in 0..shoot.end() {
+    what = shoot.booking(terms, who, day) else continue
+    if what == "work" { worked.push("{model.date(day)}") }
+    if what == "hold" { holds += 1 }
+    if what == "travel" { travels += 1 }
+    eighths += shoot.eighths(who, day) else 0
+  }
+
+  var length = List<Text>()
+  if eighths >= 8 or eighths == 0 { length.push("{eighths / 8}") }
+  if eighths % 8 > 0 { length.push("{eighths % 8}/8") }
+  dates = "{worked.first() else "-"} {worked.last() else "-"}"
+  counts = "{worked.size} {holds} {travels} {worked.size + holds + travels}"
+  "{model.names[who]} {dates} {counts} {length.join(" ")}"
+}
+
+fn printed_clashes(output: Str) -> List<Text> {
+  output.lines().filter(line => line.ends_with("unavailable")).map(line => "{line}")
+}
+
+// A heading such as "Mon 28" comes round again, so the chart is read for less than four weeks.
+type ShortShoot = Shoot where it.steps.size <= 21
+
+test "the chart, totals and clashes match a plain model" (terms: Terms, shoot: ShortShoot) {
+  production = rules.parse(terms.file())
+  report = day_out_of_days(schedule_file.parse(shoot.file(), production), production)
+  rows = report.text.lines().map(line => line.words().list().join(" "))
+  for who, name in model.names {
+    expect rows.has(expected_totals(terms, shoot, who))
+    for day in 0..shoot.end() {
+      clashes_here = terms.is_unavailable(who, day) and shoot.booking(terms, who, day) is not none
+      expect printed_cell(report.text, name, day)
+        == shoot.code(terms, who, day) + if clashes_here { "!" } else { "" }
+    }
+  }
+
+  expect printed_clashes(report.text) == expected_clashes(terms, shoot)
+  expect report.has_clashes == not expected_clashes(terms, shoot).is_empty()
+}
+
+// Two unrelated schedules would change things for everyone, so one is a small edit of the other.
+type Edit = replace(model.Offset, Step) | insert(model.Offset, Step) | delay(model.Small)
+
+fn edited(shoot: Shoot, change: Edit) -> Shoot {
+  var revised = copy shoot
+  match change {
+    :replace(at, step) => if at < revised.steps.size { revised.steps[at] = step }
+    :insert(at, step) => revised.steps.insert(min(at, revised.steps.size), step)
+    :delay(days) => revised.delay = days
+  }
+
+  revised
+}
+
+test "who must be told, and of which dates, matches a plain model" (
+  terms: Terms,
+  shoot: ShortShoot,
+  change: Edit,
+) {
+  revised = edited(shoot, change)
+  var told = List<Text>(), dates = List<Text>()
+  for who, name in model.names {
+    for day in 0..max(shoot.end(), revised.end()) {
+      if shoot.notice(terms, who, day) != revised.notice(terms, who, day) {
+        told.push_unique(name)
+        dates.push("{model.date(day)}")
+      }
+    }
+  }
+
+  production = rules.parse(terms.file())
+  before = schedule_file.parse(shoot.file(), production)
+  report = reshuffle(before, schedule_file.parse(revised.file(), production), production)
+  rows = report.text.lines()
+  expect rows[0]
+    == if told.is_empty() { "Nobody needs to be told." } else { "Must be told: {told.join(", ")}" }
+  changed_rows = rows.filter(row => row.contains("->") and not row.contains("Days:"))
+  expect changed_rows.map(row => "{row.words().list()[1]}") == dates
+  expect printed_clashes(report.text)
+    == expected_clashes(terms, shoot) + expected_clashes(terms, revised)
+  expect report.has_clashes == not expected_clashes(terms, revised).is_empty()
+}
+
+test "damaged input is refused or read, and never panics" (
+  position: u16,
+  new_char: Char?,
+  in_rules: Bool,
+) {
+  sound_rules = "{rules_text}\nkeep | 1\nunavailable | 2 | 2027-04-30..2027-05-03 | wedding"
+  damage = if new_char is some(char) { "{char}" } else { "" }
+  sound = if in_rules { sound_rules[..] } else { schedule_text[..] }
+  at = Int(position) % sound.size
+  damaged = "{sound[..at]}{damage}{sound[at + 1..]}"
+
+  production = rules.parse(if in_rules { damaged[..] } else { sound_rules[..] }) catch _ { return }
+  plan = schedule_file.parse(schedule_text, production) catch _ { return }
+  revised = schedule_file.parse(
+    if in_rules { schedule_text[..] } else { damaged[..] },
+    production,
+  ) catch _ {
+    return
+  }
+
+  expect day_out_of_days(revised, production).text.contains("Clashes")
+  expect reshuffle(plan, revised, production).text.contains("Clashes now")
 }
