@@ -1,4 +1,5 @@
 // These tests run the real main on a simulated machine.
+import random
 import zone
 import server/scenarios { CommandResult, run_command, write_file }
 import ./model { Shoot, Step, Terms }
@@ -180,7 +181,7 @@ fn printed_clashes(output: Str) -> List<Text> {
 // A heading such as "Mon 28" comes round again, so the chart is read for less than four weeks.
 type ShortShoot = Shoot where it.steps.size <= 21
 
-test "the chart, totals and clashes match a plain model" (terms: Terms, shoot: ShortShoot) {
+fn check_chart(terms: Terms, shoot: ShortShoot) {
   production = rules.parse(terms.file())
   report = day_out_of_days(schedule_file.parse(shoot.file(), production), production)
   rows = report.text.lines().map(line => line.words().list().join(" "))
@@ -195,6 +196,18 @@ test "the chart, totals and clashes match a plain model" (terms: Terms, shoot: S
 
   expect printed_clashes(report.text) == expected_clashes(terms, shoot)
   expect report.has_clashes == not expected_clashes(terms, shoot).is_empty()
+}
+
+test "the chart, totals and clashes match a plain model" (terms: Terms, shoot: ShortShoot) {
+  check_chart(terms, shoot)
+}
+
+// Generated schedules are short and busy, so they seldom have a long gap with a move in it.
+test "long, sparse schedules match a plain model" {
+  var rng = random.new(1)
+  for _ in 0..1000 {
+    check_chart(model.random_terms(edit rng), model.random_shoot(edit rng))
+  }
 }
 
 // Two unrelated schedules would change things for everyone, so one is a small edit of the other.

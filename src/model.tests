@@ -1,5 +1,6 @@
 // A slow, plain model of the whole program, which calls none of its code. It writes the input files
 // from generated values, and works out each day by looking backward and forward from it.
+import random
 import time
 
 pub type Town = london | rome | oslo
@@ -160,4 +161,42 @@ pub fn Shoot.booking(self, terms: Terms, who: Int, day: Int) -> Text? {
 pub fn Shoot.notice(self, terms: Terms, who: Int, day: Int) -> Text {
   if @eighths(who, day) is some(length) { return "{length} in {@town(day).name}" }
   @booking(terms, who, day) else ""
+}
+
+fn random_actor(edit rng: random.Rng) -> Actor {
+  Actor {
+    home: Town.all[rng.below(3)],
+    is_kept: rng.below(4) == 0,
+    away_from: rng.below(21),
+    away_for: rng.below(4),
+  }
+}
+
+pub fn random_terms(edit rng: random.Rng) -> Terms {
+  ann = random_actor(edit rng)
+  bo = random_actor(edit rng)
+  Terms {
+    extra_gap: rng.below(4),
+    in_shoot_days: rng.below(2) == 0,
+    pays_days_off: rng.below(2) == 0,
+    ann,
+    bo,
+  }
+}
+
+// Returns three weeks, in which each performer works about one day in five.
+pub fn random_shoot(edit rng: random.Rng) -> Shoot {
+  var steps = List<Step>()
+  for _ in 0..21 {
+    steps.push(match rng.below(10) {
+      0 => :with_ann(rng.below(4))
+      1 => :with_bo(rng.below(4))
+      2 => :with_both(rng.below(4))
+      3 | 4 => :move(Town.all[rng.below(3)])
+      5 | 6 => :off
+      else => :without_cast
+    })
+  }
+
+  Shoot { delay: rng.below(4), steps }
 }
