@@ -1,0 +1,34 @@
+#!/bin/sh
+# Runs the built program on the files in examples/, as README.md does.
+set -eu
+examples=$(dirname "$0")/../examples
+
+# Runs the program, saves what it prints in the files out and err, and checks its exit code.
+run() {
+  expected=$1
+  shift
+  code=0
+  "$PROGRAM" "$@" > out 2> err || code=$?
+  [ "$code" = "$expected" ] || { echo "$*: exit code $code, not $expected: $(cat err)"; exit 1; }
+}
+
+has_line() { grep -qxF -- "$1" out || { echo "expected '$1' in:"; cat out; exit 1; }; }
+
+run 1 "$examples/rules.txt" "$examples/schedule.txt"
+has_line '1 Mara    SW      W       W       W       T       /       /'
+has_line '2 Tomas   T       PWF     T!'
+has_line 'Shoot days: 6. Scenes: 6. Pages: 15 7/8.'
+has_line '  2 Tomas: travel on Wed 2027-03-10, but unavailable (wedding)'
+
+run 0 "$examples/rules.txt" "$examples/schedule.txt" "$examples/revised.txt"
+has_line 'Must be told: 1 Mara, 2 Tomas, 3 Ines'
+has_line 'Clashes now: none.'
+
+run 2 "$examples/schedule.txt" "$examples/rules.txt"
+[ ! -s out ]
+
+if [ -w /dev/full ]; then
+  code=0
+  "$PROGRAM" "$examples/rules.txt" "$examples/schedule.txt" > /dev/full 2> err || code=$?
+  [ "$code" = 3 ] || { echo "lost output gave exit code $code, not 3"; exit 1; }
+fi
