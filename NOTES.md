@@ -23,3 +23,19 @@ SPEC.md is a brief, so these were decided without the owner. The first three aff
 4. Page lengths add up in exact eighths, and a scene shot in parts is counted once, by its parts.
 5. Every clash with a date on which I'm unavailable is reported.
 6. If a reshuffle changes any of my days, I'm on the list of who must be told. If it doesn't, I'm not.
+
+## Other rules that a user would notice
+- Start and Finish in the totals are the first and last work days, and not the travel around them.
+- The chart shows the day before or after the schedule, as a day off, only if someone travels on it.
+- A week's chart leaves out anyone with nothing that week. The totals list the whole cast.
+- A shoot day with no scenes is still a shoot day. A move day is neither a shoot day nor a day off,
+  so it's a paid hold for anyone held who doesn't travel.
+- A travel day is paid even when it falls on a day off.
+- A move within a shoot day isn't a `move`. A move to where the company already is gets refused.
+- Places, keywords and scene numbers ignore case.
+- A scene may be 0 pages long, and may have any number of parts. `11/8` is a length, but `1/2` and
+  `1 11/8` aren't.
+- A cast number that isn't in the rules, or a scene that's repeated without parts, is refused. Only
+  the first mistake found in the files is reported.
+- Both schedules are read with the same rules, and compared by date. The order of scenes within a
+  day, their descriptions and who else is in them aren't changes.
