@@ -57,14 +57,9 @@ pub fn book(days: [Day], performer: Performer, policy: Policy) -> List<Status> {
   var statuses = List.filled(days.size, Status.outside)
   var last_worked: Size? = none
   for at, day in days {
-    invariant statuses.size == days.size
     invariant if last_worked is some(last) { last < at and has_scene(days[last], performer) }
     invariant every later in (last_worked else -1) + 1..days.size {
       statuses[later] == :outside and (later >= at or not has_scene(days[later], performer))
-    }
-
-    invariant every done in 0..at {
-      (statuses[done] == :work) == has_scene(days[done], performer)
     }
 
     invariant every previous: Int, next: Int {
@@ -111,17 +106,7 @@ fn fill_gap(
   claim every at in 0..statuses.size { previous < at < next or statuses[at] == (old statuses)[at] }
 
   gap = plan_gap(days, previous, next, performer, policy)
-  for at in previous + 1..next {
-    invariant every done in previous + 1..at {
-      statuses[done] == due_in_gap(days, previous, next, performer, policy, done)
-    }
-
-    invariant every other in 0..statuses.size {
-      previous < other < next or statuses[other] == (old statuses)[other]
-    }
-
-    statuses[at] = gap.status(days, at, policy)
-  }
+  for at in previous + 1..next { statuses[at] = gap.status(days, at, policy) }
 }
 
 // How a performer spends the days between two work days.

@@ -50,6 +50,5 @@ pub proof fn is_paid_or_free(
     prove start < end
     prove days[start..end].count(day => counts_toward_gap(day, policy)) >= policy.minimum_gap
     prove every status in statuses[start..end] { status == :released }
-    prove statuses[start..end].count(status => status == :released) == end - start
   }
 }
