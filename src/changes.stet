@@ -17,6 +17,8 @@ fn Diary.end_day(self) -> Int { @plan.first_day + @booked.statuses.size }
 
 // The two schedules may cover different dates, so this takes any date.
 fn Diary.status(self, day: Int) -> Status {
+  claim result == (@booked.statuses.get(day - @plan.first_day) else :outside)
+
   if @plan.first_day <= day < @end_day() {
     @booked.statuses[day - @plan.first_day]
   } else {
