@@ -276,3 +276,16 @@ test "damaged input is refused or read, and never panics" (
   expect day_out_of_days(revised, production).text.contains("Clashes")
   expect reshuffle(plan, revised, production).text.contains("Clashes now")
 }
+
+test "travel on the first and last days of the calendar is shown and compared" with scenarios {
+  with_files(() => {
+    write_file("abroad", "base | Oslo\nminimum gap | 1 | shoot days\ncast | 1 | Ann | Rome")
+    write_file("early", "day | 0000-01-02\nscene | 1 | 1 | 1")
+    write_file("late", "day | 9999-12-30\nscene | 1 | 1 | 1")
+    expect run_command("abroad early").stdout.starts_with("Jan 0000  Sat 01  Sun 02\n")
+    expect run_command("abroad late").stdout.contains("Dec 9999  Wed 29  Thu 30  Fri 31\n")
+    changed = run_command("abroad early late").stdout
+    expect changed.contains("  Sat 0000-01-01  travel -> free\n")
+    expect changed.contains("  Fri 9999-12-31  free -> travel\n")
+  })
+}
