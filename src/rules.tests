@@ -11,6 +11,7 @@ fn refusal(text: Str) -> Text {
 
 test "the policy is read, and days off are unpaid unless it says so" {
   expect parse(required).policy == Policy { minimum_gap: 3, gap_unit: :shoot_days }
+  expect not parse(required + "days off | unpaid").policy.pays_days_off
   expect parse("days off | Paid\nminimum gap | 10 | calendar days\nbase | Bath").policy
     == Policy { minimum_gap: 10, gap_unit: :calendar_days, pays_days_off: true }
 }
@@ -54,4 +55,16 @@ test "unavailable dates have to be real, in order, and for someone in the cast" 
   expect refusal(ann + "1 | 2027-03-02..2027-03-01") == "2: these dates end before they start"
   expect refusal(ann + "1 | 2027-03-02..") == `2: "" isn't a date such as 2027-03-01`
   expect refusal(ann + "2 | 2027-03-02") == "2: cast number 2 isn't in the cast list"
+}
+
+test "keywords ignore case" {
+  text = """
+    base | 1
+    minimum gap | 3 | {each("shoot", "calendar")} days
+    days off | {each("paid", "unpaid")}
+    cast | 1 | 1
+    keep | 1
+    unavailable | 1 | 2027-03-01
+    """
+  expect parse(text.upper_ascii()) == parse(text)
 }

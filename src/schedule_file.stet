@@ -1,5 +1,6 @@
 // Reads a schedule file, in which each day's line is followed by that day's scenes.
 import time
+import unicode
 import ./lines { Line, Mistake }
 import ./pages { Eighths }
 import ./places { Place }
@@ -85,7 +86,7 @@ fn day_in_calendar(line: Line, day_number: Int) -> time.DayNumber {
 
 fn parse_scene(line: Line, production: Rules) -> Scene {
   line.check_form("scene | NUMBER | PAGES | CAST | DESCRIPTION", 2, 4)
-  (length_text, whole_text) = line.field(1).cut_text(" of ")
+  (length_text, whole_text) = cut_at_of(line.field(1))
   length = parse_length(line, length_text)
   part_of = whole_text.map(text => parse_length(line, text))
 
@@ -99,8 +100,18 @@ fn parse_scene(line: Line, production: Rules) -> Scene {
     cast.push(number)
   }
 
-  Scene { number: line.field(0).upper_ascii(), length, part_of, cast }
+  Scene { number: scene_number(line.field(0)), length, part_of, cast }
 }
+
+// Splits "3/8 of 2" into the part and the whole. The "of" may be in capitals.
+fn cut_at_of(text: Str) -> (Str, Str?) {
+  at = text.lower_ascii().find_bytes(" of ") else return (text, none)
+  (text[..at], text[at + " of ".size..])
+}
+
+// Every spelling of a number gives the same text, in capitals, so that it can be compared and
+// shown.
+fn scene_number(written: Str) -> Text { unicode.nfc(unicode.upper(unicode.name_key(written))) }
 
 fn parse_length(line: Line, text: Str) -> Eighths {
   pages.parse(text) else fail line.mistake("\"{text}\" isn't a length such as 2, 3/8 or 2 3/8")

@@ -96,3 +96,30 @@ test "a scene's parts have to add up to the whole" {
   expect refusal(first + "scene | 7 | 1 5/8 of all")
     == `4: "all" isn't a length such as 2, 3/8 or 2 3/8`
 }
+
+test "keywords ignore case, and so does the `of` in a part's length" {
+  plan = read("""
+    DAY | 2027-03-01
+    Scene | 7 | 1 OF 2
+    MOVE | | Oslo
+    OFF
+    Day
+    SCENE | 7 | 1 Of 2
+    """)
+  expect plan.days.map(day => day.kind) == [:off, :shoot, :move, :off, :shoot, :off]
+  expect plan.days.flat_map(day => day.scenes.map(scene => scene.part_of)) == [some(16), some(16)]
+  expect refusal(monday + "scene | 7 | 1 OF ALL")
+    == `2: "ALL" isn't a length such as 2, 3/8 or 2 3/8`
+}
+
+test "a scene's number ignores case in any alphabet, and how an accent was typed" {
+  (one, other, shown) =
+    each(("1é", "1É", "1É"), ("1e\u{301}", "1É", "1É"), ("1б", "1Б", "1Б"), ("1ß", "1ẞ", "1SS"))
+  expect refusal(monday + "scene | {one} | 1\nscene | {other} | 1")
+    .starts_with("3: scene {shown} is scheduled twice")
+  expect read(monday + "scene | {one} | 1 of 2\nday\nscene | {other} | 1 of 2").scene_count() == 1
+}
+
+test "an accent makes another scene" {
+  expect read(monday + "scene | 1e | 1\nscene | 1é | 1").scene_count() == 2
+}
