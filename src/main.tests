@@ -163,15 +163,21 @@ fn expected_totals(terms: Terms, shoot: Shoot, who: Int) -> Text {
     if what == "work" { worked.push("{model.date(day)}") }
     if what == "hold" { holds += 1 }
     if what == "travel" { travels += 1 }
-    eighths += shoot.eighths(who, day) else 0
+    eighths += shoot.strips(who, day).sum(strip => strip.eighths())
   }
 
-  var length = List<Text>()
-  if eighths >= 8 or eighths == 0 { length.push("{eighths / 8}") }
-  if eighths % 8 > 0 { length.push("{eighths % 8}/8") }
   dates = "{worked.first() else "-"} {worked.last() else "-"}"
   counts = "{worked.size} {holds} {travels} {worked.size + holds + travels}"
-  "{model.names[who]} {dates} {counts} {length.join(" ")}"
+  "{model.names[who]} {dates} {counts} {model.show_eighths(eighths)}"
+}
+
+fn expected_summary(shoot: Shoot) -> Text {
+  strips = shoot.all_strips()
+  var scenes = List<Int>()
+  for strip in strips { scenes.push_unique(strip.scene) }
+  shoot_days = shoot.steps.count(step => step is :shoot(_))
+  length = model.show_eighths(strips.sum(strip => strip.eighths()))
+  "Shoot days: {shoot_days}. Scenes: {scenes.size}. Pages: {length}."
 }
 
 fn printed_clashes(output: Str) -> List<Text> {
@@ -194,6 +200,16 @@ fn check_chart(terms: Terms, shoot: ShortShoot) {
     }
   }
 
+  var shoot_days = 0
+  for day in 0..shoot.end() {
+    :shoot(strips) = shoot.step(day) else continue
+    shoot_days += 1
+    expect printed_cell(report.text, "Day", day) == "{shoot_days}"
+    expect printed_cell(report.text, "Pages", day)
+      == model.show_eighths(strips.sum(strip => strip.eighths()))
+  }
+
+  expect rows.has(expected_summary(shoot))
   expect printed_clashes(report.text) == expected_clashes(terms, shoot)
   expect report.has_clashes == not expected_clashes(terms, shoot).is_empty()
 }

@@ -7,14 +7,20 @@ pub type Town = london | rome | oslo
 pub type Small = Int where 0 <= it <= 3
 pub type Offset = Int where 0 <= it <= 20
 
+pub table Cast | numbers: Str {
+  ann          | "1"
+  bo           | "2"
+  both         | "2, 1"
+  nobody       | ""
+}
+
+// A scene that's on more than one strip is split, and each of those strips is a part of it.
+pub data Strip { scene: Offset, size: Small, cast: Cast }
+
+pub type Strips = List<Strip> where it.size <= 4
+
 // A move to where the company already is becomes a day off.
-pub type Step =
-  | with_ann(Small)
-  | with_bo(Small)
-  | with_both(Small)
-  | without_cast
-  | off
-  | move(Town)
+pub type Step = shoot(Strips) | off | move(Town)
 
 pub data Actor { home: Town, is_kept: Bool, away_from: Offset, away_for: Small }
 
@@ -66,42 +72,63 @@ fn Shoot.town(self, day: Int) -> Town {
   town
 }
 
-fn Shoot.step(self, day: Int) -> Step {
+pub fn Shoot.step(self, day: Int) -> Step {
   step = @steps.get(day - @first_step_day()) else return :off
   if step is :move(to) and to == @town(day - 1) { :off } else { step }
 }
 
-// Each scene is named after its date.
+pub fn Step.strips(self) -> List<Strip> {
+  if self is :shoot(strips) { strips } else { [] }
+}
+
+pub fn Shoot.all_strips(self) -> List<Strip> { @steps.flat_map(step => step.strips()) }
+
+pub fn Strip.eighths(self) -> Int { 3 * @size }
+
+pub fn show_eighths(eighths: Int) -> Text {
+  var words = List<Text>()
+  if eighths >= 8 or eighths == 0 { words.push("{eighths / 8}") }
+  if eighths % 8 > 0 { words.push("{eighths % 8}/8") }
+  words.join(" ")
+}
+
+// Returns "3/8" for a whole scene, and "3/8 of 2" for a part.
+fn Shoot.pages(self, strip: Strip) -> Text {
+  parts = @all_strips().filter(other => other.scene == strip.scene)
+  whole = show_eighths(parts.sum(part => part.eighths()))
+  if parts.size == 1 { whole } else { "{show_eighths(strip.eighths())} of {whole}" }
+}
+
+// A scene's letter changes its case from one day to the next.
 pub fn Shoot.file(self) -> Text {
   var text = "off | {date(@delay + 1)}\n"
   for day in @first_step_day()..@end() - 1 {
     text.add(match @step(day) {
-      :with_ann(size) => "day\nscene | {day} | {3 * size}/8 | 1\n"
-      :with_bo(size) => "day\nscene | {day} | {3 * size}/8 | 2\n"
-      :with_both(size) => "day\nscene | {day} | {3 * size}/8 | 1, 2\n"
-      :without_cast => "day\n"
+      :shoot(_) => "day\n"
       :off => "off\n"
       :move(to) => "move | | {to.name}\n"
     })
+
+    letter = if day % 2 == 0 { "é" } else { "É" }
+    for strip in @step(day).strips() {
+      text.add("scene | {strip.scene}{letter} | {@pages(strip)} | {strip.cast.numbers}\n")
+    }
   }
 
   text
 }
 
-// Returns none if they don't work that day.
-pub fn Shoot.eighths(self, who: Int, day: Int) -> Int? {
-  match @step(day) {
-    :with_ann(size) if who == 0 => 3 * size
-    :with_bo(size) if who == 1 => 3 * size
-    :with_both(size) => 3 * size
-    else => none
-  }
+// Returns one performer's strips on one day.
+pub fn Shoot.strips(self, who: Int, day: Int) -> List<Strip> {
+  @step(day).strips().filter(strip => strip.cast.numbers.contains("{who + 1}"))
 }
+
+fn Shoot.works(self, who: Int, day: Int) -> Bool { not @strips(who, day).is_empty() }
 
 fn Shoot.work_days(self, who: Int, from: Int, to: Int) -> List<Int> {
   var found = List<Int>()
   for day in from..to {
-    if @eighths(who, day) is not none { found.push(day) }
+    if @works(who, day) { found.push(day) }
   }
 
   found
@@ -109,9 +136,7 @@ fn Shoot.work_days(self, who: Int, from: Int, to: Int) -> List<Int> {
 
 // The day would be spent going home from work, or coming from home to work.
 fn Shoot.is_journey(self, terms: Terms, who: Int, day: Int) -> Bool {
-  [day - 1, day + 1].any(
-    near => @eighths(who, near) is not none and @town(near) != terms.actor(who).home
-  )
+  [day - 1, day + 1].any(near => @works(who, near) and @town(near) != terms.actor(who).home)
 }
 
 fn Shoot.releases(self, terms: Terms, who: Int, previous: Int, next: Int) -> Bool {
@@ -128,7 +153,7 @@ fn Shoot.releases(self, terms: Terms, who: Int, previous: Int, next: Int) -> Boo
 pub fn Shoot.code(self, terms: Terms, who: Int, day: Int) -> Text {
   previous = @work_days(who, 0, day).last()
   next = @work_days(who, day + 1, @end()).first()
-  if @eighths(who, day) is not none {
+  if @works(who, day) {
     var code = ""
     if previous is none { code.add("S") }
     if previous is some(other) and @releases(terms, who, other, day) { code.add("P") }
@@ -158,9 +183,27 @@ pub fn Shoot.booking(self, terms: Terms, who: Int, day: Int) -> Text? {
   }
 }
 
+fn Shoot.calls(self, who: Int, day: Int) -> List<Text> {
+  @strips(who, day).map(strip => "sc. {strip.scene}É ({@pages(strip)})")
+}
+
+// Someone has to be told about a date if this differs.
 pub fn Shoot.notice(self, terms: Terms, who: Int, day: Int) -> Text {
-  if @eighths(who, day) is some(length) { return "{length} in {@town(day).name}" }
+  if @works(who, day) { return "{@calls(who, day).sorted()} in {@town(day).name}" }
   @booking(terms, who, day) else ""
+}
+
+// Returns what they're then told about it.
+pub fn Shoot.wording(self, terms: Terms, who: Int, day: Int) -> Text {
+  if @works(who, day) {
+    return "work in {@town(day).name} on {@calls(who, day).join(", ")}"
+  }
+
+  if @booking(terms, who, day) is some(what) { return what }
+  has_started = not @work_days(who, 0, day).is_empty()
+  has_finished = @work_days(who, day, @end()).is_empty()
+  is_released = has_started and not has_finished and @code(terms, who, day) == ""
+  if is_released { "released" } else { "free" }
 }
 
 fn random_actor(edit rng: random.Rng) -> Actor {
@@ -184,19 +227,21 @@ pub fn random_terms(edit rng: random.Rng) -> Terms {
   }
 }
 
+pub fn random_strip(edit rng: random.Rng) -> Strip {
+  Strip { scene: rng.below(21), size: rng.below(4), cast: Cast.all[rng.below(4)] }
+}
+
+pub fn random_step(edit rng: random.Rng) -> Step {
+  match rng.below(10) {
+    0..=2 => :shoot(List.filled_by(1 + rng.below(3), _ => random_strip(edit rng)))
+    3 | 4 => :move(Town.all[rng.below(3)])
+    5 | 6 => :off
+    else => :shoot([])
+  }
+}
+
 // Returns three weeks, in which each performer works about one day in five.
 pub fn random_shoot(edit rng: random.Rng) -> Shoot {
-  var steps = List<Step>()
-  for _ in 0..21 {
-    steps.push(match rng.below(10) {
-      0 => :with_ann(rng.below(4))
-      1 => :with_bo(rng.below(4))
-      2 => :with_both(rng.below(4))
-      3 | 4 => :move(Town.all[rng.below(3)])
-      5 | 6 => :off
-      else => :without_cast
-    })
-  }
-
+  steps = List.filled_by(21, _ => random_step(edit rng))
   Shoot { delay: rng.below(4), steps }
 }
