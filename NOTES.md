@@ -12,7 +12,8 @@ SPEC.md is a brief, so these were decided without the owner. The first three aff
 - **Is a hold on an unavailable date a clash?** Yes, since a held performer can be called in. So is
   travel.
 - **What must a performer be told?** Any date on which their work, hold or travel differs, including
-  where they work, in which scenes and for how many pages.
+  where they work, in which scenes and for how many pages. Someone in one part of a split scene is
+  also told if the whole scene's length changes, even though their own part is as it was.
 - **What are the file formats?** None was given. README.md has the ones chosen.
 
 ## Rules that must always hold

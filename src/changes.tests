@@ -72,3 +72,17 @@ test "the order within a day, a description and a place's capitals aren't a chan
     "move|2027-03-01|ROME; day; scene|2|1|2,1; scene|1|1|1|INT. LOBBY",
   ) == nobody
 }
+
+test "only those in a scene that moves are told, though others work on both days" {
+  expect told(
+    monday + "scene|1|1|1; scene|2|1|2; scene|3|1|2; day; scene|4|1|1,2",
+    monday + "scene|1|1|1; scene|2|1|2; day; scene|4|1|1,2; scene|3|1|2",
+  ) == "Must be told: 2 Bo"
+}
+
+test "a performer in one part of a scene is told if the whole scene gets longer" {
+  expect told(
+    monday + "scene|1|1 of 2|1; day; scene|1|1 of 2",
+    monday + "scene|1|1 of 3|1; day; scene|1|2 of 3",
+  ) == "Must be told: 1 Ann"
+}

@@ -2,7 +2,7 @@
 import random
 import zone
 import server/scenarios { CommandResult, run_command, write_file }
-import ./model { Shoot, Step, Terms }
+import ./model { Offset, Shoot, Step, Strip, Terms }
 
 const rules_text = """
   base | London
@@ -227,17 +227,121 @@ test "long, sparse schedules match a plain model" {
 }
 
 // Two unrelated schedules would change things for everyone, so one is a small edit of the other.
-type Edit = replace(model.Offset, Step) | insert(model.Offset, Step) | delay(model.Small)
+// An edit to a scene takes the first one of its day, and counts only the days that have scenes.
+type Edit =
+  | replace(Offset, Step)
+  | insert(Offset, Step)
+  | delay(model.Small)
+  | swap_days(Offset, Offset)
+  | reverse_scenes(Offset)
+  | move_scene(Offset, Offset)
+  | recast(Offset, model.Cast)
+  | resize(Offset, model.Small)
+  | renumber(Offset, Offset)
 
 fn edited(shoot: Shoot, change: Edit) -> Shoot {
   var revised = copy shoot
+  size = revised.steps.size
   match change {
-    :replace(at, step) => if at < revised.steps.size { revised.steps[at] = step }
-    :insert(at, step) => revised.steps.insert(min(at, revised.steps.size), step)
+    :replace(at, step) => if at < size { revised.steps[at] = step }
+    :insert(at, step) => revised.steps.insert(min(at, size), step)
     :delay(days) => revised.delay = days
+    :swap_days(one, other) => if size > 0 { revised.steps.swap(one % size, other % size) }
+    :reverse_scenes(day) => edit_scenes(edit revised, day, strips => strips.reversed())
+    :move_scene(from, to) => {
+      var moved = List<Strip>()
+      edit_scenes(edit revised, from, strips => {
+        moved.push(strips[0])
+        copy strips[1..]
+      })
+
+      if size > 0 {
+        revised.steps[to % size] = :shoot(revised.steps[to % size].strips() + moved)
+      }
+    }
+    :recast(day, cast) => edit_first(edit revised, day, strip => Strip { ..strip, cast })
+    :resize(day, to) => edit_first(edit revised, day, strip => Strip { ..strip, size: to })
+    :renumber(day, scene) => edit_first(edit revised, day, strip => Strip { ..strip, scene })
   }
 
   revised
+}
+
+fn edit_scenes(edit shoot: Shoot, day: Offset, change: fn([Strip]) -> List<Strip>) {
+  var busy_days = List<Int>()
+  for at, step in shoot.steps {
+    if not step.strips().is_empty() { busy_days.push(at) }
+  }
+
+  if busy_days.is_empty() { return }
+  at = busy_days[day % busy_days.size]
+  shoot.steps[at] = :shoot(change(shoot.steps[at].strips()))
+}
+
+fn edit_first(edit shoot: Shoot, day: Offset, change: fn(Strip) -> Strip) {
+  edit_scenes(edit shoot, day, strips => [change(strips[0])] + strips[1..])
+}
+
+fn random_edit(edit rng: random.Rng) -> Edit {
+  at = rng.below(21)
+  match rng.below(9) {
+    0 => :replace(at, model.random_step(edit rng))
+    1 => :insert(at, model.random_step(edit rng))
+    2 => :delay(rng.below(4))
+    3 => :swap_days(at, rng.below(21))
+    4 => :reverse_scenes(at)
+    5 => :move_scene(at, rng.below(21))
+    6 => :recast(at, model.Cast.all[rng.below(4)])
+    7 => :resize(at, rng.below(4))
+    else => :renumber(at, rng.below(21))
+  }
+}
+
+// Returns what a performer should be told, which is nothing if none of their dates changed.
+fn expected_notice(terms: Terms, shoot: Shoot, revised: Shoot, who: Int) -> Text {
+  var dates = "", had = List<Text>(), has = List<Text>()
+  for day in 0..max(shoot.end(), revised.end()) {
+    if shoot.booking(terms, who, day) is some(what) { had.push(what) }
+    if revised.booking(terms, who, day) is some(what) { has.push(what) }
+    if shoot.notice(terms, who, day) == revised.notice(terms, who, day) { continue }
+    when = zone.format("%a %Y-%m-%d", model.date(day).start_of_day())
+    dates.add("  {when}  {shoot.wording(terms, who, day)} -> {revised.wording(terms, who, day)}\n")
+  }
+
+  if dates.is_empty() { return "" }
+  counts = ["work", "hold", "travel", "paid"].map(title => {
+    from = had.count(what => what == title or title == "paid")
+    to = has.count(what => what == title or title == "paid")
+    if from == to { "{title} {to}" } else { "{title} {from} -> {to}" }
+  })
+
+  "\n{model.names[who]}\n{dates}  Days: {counts.join(", ")}\n"
+}
+
+// Returns how many performers were told.
+fn check_reshuffle(terms: Terms, shoot: Shoot, change: Edit) -> Int {
+  revised = edited(shoot, change)
+  var told = List<Text>(), notices = ""
+  for who, name in model.names {
+    notice = expected_notice(terms, shoot, revised, who)
+    if not notice.is_empty() { told.push(name) }
+    notices.add(notice)
+  }
+
+  production = rules.parse(terms.file())
+  before = schedule_file.parse(shoot.file(), production)
+  report = reshuffle(before, schedule_file.parse(revised.file(), production), production)
+  heading = if told.is_empty() {
+    "Nobody needs to be told."
+  } else {
+    "Must be told: {told.join(", ")}"
+  }
+
+  expect report.text.cut_text("\nClashes before").0 == "{heading}\n{notices}"
+  expect printed_clashes(report.text)
+    == expected_clashes(terms, shoot) + expected_clashes(terms, revised)
+  expect report.has_clashes == not expected_clashes(terms, revised).is_empty()
+  told.size
 }
 
 test "who must be told, and of which dates, matches a plain model" (
@@ -245,28 +349,19 @@ test "who must be told, and of which dates, matches a plain model" (
   shoot: ShortShoot,
   change: Edit,
 ) {
-  revised = edited(shoot, change)
-  var told = List<Text>(), dates = List<Text>()
-  for who, name in model.names {
-    for day in 0..max(shoot.end(), revised.end()) {
-      if shoot.notice(terms, who, day) != revised.notice(terms, who, day) {
-        told.push_unique(name)
-        dates.push("{model.date(day)}")
-      }
-    }
+  _ = check_reshuffle(terms, shoot, change)
+}
+
+test "reshuffles of long, sparse schedules match a plain model" {
+  var rng = random.new(2), runs_by_number_told = [0; 3]
+  for _ in 0..1000 {
+    terms = model.random_terms(edit rng)
+    shoot = model.random_shoot(edit rng)
+    runs_by_number_told[check_reshuffle(terms, shoot, random_edit(edit rng))] += 1
   }
 
-  production = rules.parse(terms.file())
-  before = schedule_file.parse(shoot.file(), production)
-  report = reshuffle(before, schedule_file.parse(revised.file(), production), production)
-  rows = report.text.lines()
-  expect rows[0]
-    == if told.is_empty() { "Nobody needs to be told." } else { "Must be told: {told.join(", ")}" }
-  changed_rows = rows.filter(row => row.contains("->") and not row.contains("Days:"))
-  expect changed_rows.map(row => "{row.words().list()[1]}") == dates
-  expect printed_clashes(report.text)
-    == expected_clashes(terms, shoot) + expected_clashes(terms, revised)
-  expect report.has_clashes == not expected_clashes(terms, revised).is_empty()
+  // This would show little unless it were often nobody, often one of them and often both.
+  expect runs_by_number_told.all(runs => runs >= 100)
 }
 
 test "damaged input is refused or read, and never panics" (

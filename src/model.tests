@@ -17,10 +17,8 @@ pub table Cast | numbers: Str {
 // A scene that's on more than one strip is split, and each of those strips is a part of it.
 pub data Strip { scene: Offset, size: Small, cast: Cast }
 
-pub type Strips = List<Strip> where it.size <= 4
-
 // A move to where the company already is becomes a day off.
-pub type Step = shoot(Strips) | off | move(Town)
+pub type Step = shoot(List<Strip>) | off | move(Town)
 
 pub data Actor { home: Town, is_kept: Bool, away_from: Offset, away_for: Small }
 
@@ -227,7 +225,7 @@ pub fn random_terms(edit rng: random.Rng) -> Terms {
   }
 }
 
-pub fn random_strip(edit rng: random.Rng) -> Strip {
+fn random_strip(edit rng: random.Rng) -> Strip {
   Strip { scene: rng.below(21), size: rng.below(4), cast: Cast.all[rng.below(4)] }
 }
 
