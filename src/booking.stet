@@ -1,7 +1,7 @@
 // Works out what one performer does on each day of a schedule.
 import ./booking_spec { due_in_gap, due_outside, earns_release, follows_rules, has_scene, is_gap }
 import ./rules { Performer, Policy, Rules }
-import ./schedule { Day }
+import ./schedule { Day, Schedule }
 
 pub type Status =
   | outside  // Before the performer starts, or after they finish.
@@ -21,39 +21,43 @@ pub fn Booking.count(self, wanted: Status) -> Int { @statuses.count(status => st
 
 pub fn Booking.paid_days(self) -> Int { @statuses.count(status => status.is_booked()) }
 
-pub fn book_cast(days: [Day], production: Rules) -> List<Booking> {
+pub fn book_cast(plan: Schedule, production: Rules) -> List<Booking> {
   production.cast.map((_, performer) => {
-    Booking { performer, statuses: book(days, performer, production.policy) }
+    Booking { performer, statuses: book(plan, performer, production.policy) }
   })
 }
 
 // Returns the performer's status on each of the days.
-pub fn book(days: [Day], performer: Performer, policy: Policy) -> List<Status> {
-  claim result.size == days.size
+pub fn book(plan: Schedule, performer: Performer, policy: Policy) -> List<Status> {
+  claim never panics
+  claim result.size == plan.days.size
 
   // A performer works on the days that have their scenes, and on no others.
-  claim every at in 0..days.size { (result[at] == :work) == has_scene(days[at], performer) }
+  claim every at in 0..plan.days.size {
+    (result[at] == :work) == has_scene(plan.days[at], performer)
+  }
 
   // Each day between two work days is held, released or traveled as the rules say.
   claim every previous: Int, next: Int {
-    if is_gap(days, previous, next, performer) {
-      follows_rules(result, days, previous, next, performer, policy)
+    if is_gap(plan.days, previous, next, performer) {
+      follows_rules(result, plan.days, previous, next, performer, policy)
     }
   }
 
   // Before the start and after the finish there's nothing but the journey from home and back.
-  claim every at in 0..days.size {
-    if every earlier in 0..at + 1 { not has_scene(days[earlier], performer) } {
-      result[at] == due_outside(days, at + 1, performer)
+  claim every at in 0..plan.days.size {
+    if every earlier in 0..at + 1 { not has_scene(plan.days[earlier], performer) } {
+      result[at] == due_outside(plan.days, at + 1, performer)
     }
   }
 
-  claim every at in 0..days.size {
-    if every later in at..days.size { not has_scene(days[later], performer) } {
-      result[at] == due_outside(days, at - 1, performer)
+  claim every at in 0..plan.days.size {
+    if every later in at..plan.days.size { not has_scene(plan.days[later], performer) } {
+      result[at] == due_outside(plan.days, at - 1, performer)
     }
   }
 
+  days = plan.days
   var statuses = List.filled(days.size, Status.outside)
   var last_worked: Size? = none
   for at, day in days {
@@ -102,6 +106,8 @@ fn fill_gap(
   policy: Policy,
 ) {
   require previous < next < days.size, statuses.size == days.size
+  proved require schedule.only_moves_change_place(days), days[next].kind == :shoot
+  claim never panics
   claim follows_rules(statuses, days, previous, next, performer, policy)
   claim every at in 0..statuses.size { previous < at < next or statuses[at] == (old statuses)[at] }
 
@@ -114,6 +120,8 @@ type Gap = released(free_start: Int, free_end: Int) | held(travel_day: Int?)
 
 fn plan_gap(days: [Day], previous: Size, next: Size, performer: Performer, policy: Policy) -> Gap {
   require previous < next < days.size
+  proved require schedule.only_moves_change_place(days), days[next].kind == :shoot
+  claim never panics
   claim (result is :released(_, _)) == earns_release(days, previous, next, performer, policy)
   claim every at in previous + 1..next {
     result.status(days, at, policy) == due_in_gap(days, previous, next, performer, policy, at)
@@ -129,6 +137,7 @@ fn plan_gap(days: [Day], previous: Size, next: Size, performer: Performer, polic
 
   // A held performer stays put until the company makes the move that takes it to their next scene.
   if days[previous].place.key == days[next].place.key { return :held(none) }
+  proof schedule.has_move_between(days, previous, next)
   last_move = days[previous + 1..next].find_last_where(day => day.kind == :move)
     else panic("only a move changes the company's place")
   :held(previous + 1 + last_move)

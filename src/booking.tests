@@ -16,7 +16,7 @@ fn codes(pattern: Str, settings: Str, home: Str = "London") -> Text {
   }
 
   plan = schedule_file.parse(text, production)
-  statuses = book(plan.days, production.cast[1], production.policy)
+  statuses = book(plan, production.cast[1], production.policy)
   all = List.filled_by(statuses.size, at => code(statuses, at))
   all.map(letters => if letters.is_empty() { "." } else { letters[..] }).join(" ").trim_chars(edges)
 }

@@ -13,8 +13,8 @@ fn compare(old_text: Str, new_text: Str) -> Text {
   production = rules.parse(rules_text)
   before = schedule_file.parse(old_text.replace(";", "\n"), production)
   after = schedule_file.parse(new_text.replace(";", "\n"), production)
-  old_bookings = booking.book_cast(before.days, production)
-  report(before, old_bookings, after, booking.book_cast(after.days, production))
+  old_bookings = booking.book_cast(before, production)
+  report(before, old_bookings, after, booking.book_cast(after, production))
 }
 
 fn told(old_text: Str, new_text: Str) -> Text { compare(old_text, new_text).lines()[0] }

@@ -50,15 +50,15 @@ fn run(options: Options) -> Report {
 }
 
 fn day_out_of_days(plan: Schedule, production: Rules) -> Report {
-  bookings = booking.book_cast(plan.days, production)
+  bookings = booking.book_cast(plan, production)
   sections = [chart.report(plan, bookings), clashes.report("Clashes", plan, bookings)]
   Report { text: sections.join("\n"), has_clashes: clashes.exist(plan, bookings) }
 }
 
 // Lists both schedules' clashes, but only those that remain decide the exit code.
 fn reshuffle(plan: Schedule, revised: Schedule, production: Rules) -> Report {
-  bookings = booking.book_cast(plan.days, production)
-  revised_bookings = booking.book_cast(revised.days, production)
+  bookings = booking.book_cast(plan, production)
+  revised_bookings = booking.book_cast(revised, production)
   sections = [
     changes.report(plan, bookings, revised, revised_bookings),
     clashes.report("Clashes before", plan, bookings),

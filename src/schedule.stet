@@ -14,12 +14,44 @@ pub data Scene {
 
 pub type DayKind = shoot | off | move
 
-// `place` is where the company is at the end of the day. Only a move changes it.
+// `place` is where the company is at the end of the day.
 pub data Day { kind: DayKind, place: Place, scenes: List<Scene> = [] }
 
-// `days` has every calendar day from `first_day` on, so a day's position gives its date. It starts
-// and ends with a spare day off that isn't in the file, on which a performer may have to travel.
-pub data Schedule { first_day: time.DayNumber, days: List<Day> }
+// `days` has every calendar day from `first_day` on, so a day's position gives its date.
+pub type Schedule { pub readonly first_day: time.DayNumber, pub readonly days: List<Day> }
+  claim has_spare_ends(@days)
+  claim only_shoot_days_have_scenes(@days)
+  claim only_moves_change_place(@days)
+
+// There's a day off at each end that isn't in the file, on which a performer may have to travel.
+pub spec fn has_spare_ends(days: [Day]) -> Bool {
+  days.size >= 2 and days[0].kind == :off and days[days.size - 1].kind == :off
+}
+
+pub spec fn only_shoot_days_have_scenes(days: [Day]) -> Bool {
+  every day in days { day.kind == :shoot or day.scenes.is_empty() }
+}
+
+pub spec fn only_moves_change_place(days: [Day]) -> Bool {
+  every at in 1..days.size {
+    days[at].kind == :move or days[at].place.key == days[at - 1].place.key
+  }
+}
+
+pub fn Schedule.new(first_day: time.DayNumber, take days: List<Day>) -> Schedule {
+  proved require has_spare_ends(days)
+  proved require only_shoot_days_have_scenes(days)
+  proved require only_moves_change_place(days)
+
+  Schedule { first_day, days }
+}
+
+// The company can't be in another place unless there was a move in between.
+pub proof fn has_move_between(days: [Day], from: Int, to: Int) {
+  require only_moves_change_place(days), 0 <= from <= to < days.size
+  claim days[from].place.key == days[to].place.key
+    or any at in from + 1..to + 1 { days[at].kind == :move }
+}
 
 pub fn Schedule.date(self, at: Size) -> time.Date { time.Date.from_day_number(@first_day + at) }
 

@@ -14,27 +14,31 @@ pub fn parse(text: Str, production: Rules) -> Schedule {
   all = lines.split(text)
   first = all.first() else fail Mistake { message: "the schedule has no days" }
   first_day = day_in_calendar(first, parse_start(first) - 1)
-  var plan = Schedule { first_day, days: [Day { kind: :off, place: production.base }] }
+  var days: List<Day> = [Day { kind: :off, place: production.base }]
   var strips = List<Strip>()
   for line in all {
+    invariant days.size >= 1 and days[0].kind == :off
+    invariant schedule.only_shoot_days_have_scenes(days)
+    invariant schedule.only_moves_change_place(days)
+
     if line.keyword == "scene" {
       scene = parse_scene(line, production)
-      edit day = plan.days[plan.days.size - 1]
+      edit day = days[days.size - 1]
       if day.kind != :shoot { fail line.mistake("a scene has to be under a \"day\" line") }
       day.scenes.push(scene)
       strips.push(Strip { line, scene })
     } else {
-      day = parse_day(line, plan.days[plan.days.size - 1].place)
-      check_date(line, plan.first_day + plan.days.size)
-      plan.days.push(day)
+      day = parse_day(line, days[days.size - 1].place)
+      check_date(line, first_day + days.size)
+      days.push(day)
     }
   }
 
-  plan.days.push(Day { kind: :off, place: plan.days[plan.days.size - 1].place })
+  days.push(Day { kind: :off, place: days[days.size - 1].place })
   check_total_fits(strips)
   check_repeats(strips)
   check_parts(strips)
-  plan
+  Schedule(first_day, days)
 }
 
 fn parse_start(line: Line) -> time.DayNumber {
@@ -47,6 +51,10 @@ fn parse_start(line: Line) -> time.DayNumber {
 
 // `place` is where the company was the day before.
 fn parse_day(line: Line, place: Place) -> Day {
+  claim if succeeds {
+    result.scenes.is_empty() and (result.kind == :move or result.place == place)
+  }
+
   match line.keyword {
     "day" | "off" => {
       line.check_form("{line.keyword} | DATE | NOTE", 0, 2)
