@@ -1,30 +1,58 @@
 // What must never happen to a performer. `book` is proved to follow the rules in every gap, and
-// these claims show that the rules themselves do no harm.
-import ./booking { Status }
-import ./booking_spec { earns_release, follows_rules, is_gap, is_home, counts_toward_gap }
+// these claims show that what it returns, for any schedule, does no harm.
+import ./booking { Status, book }
+import ./booking_spec {
+  earns_release, follows_rules, has_scene, is_gap, is_home, counts_toward_gap,
+}
 import ./rules { Performer, Policy }
-import ./schedule { Day }
+import ./schedule { Day, Schedule }
 
-// Nobody has to be in another place without a day to get there.
+// A performer is at home on these days, which include those before and after the schedule.
+spec fn is_free(statuses: [Status], at: Int) -> Bool {
+  not 0 <= at < statuses.size or statuses[at] is :outside | :released
+}
+
+// They have to be in a given place on those days and on work days, but not while held or traveling.
+spec fn has_place(statuses: [Status], at: Int) -> Bool {
+  is_free(statuses, at) or statuses[at] == :work
+}
+
+spec fn place_on(statuses: [Status], days: [Day], performer: Performer, at: Int) -> Text {
+  if statuses.get(at) == :work and days.get(at) is some(day) {
+    day.place.key
+  } else {
+    performer.home.key
+  }
+}
+
+spec fn travels_between(statuses: [Status], from: Int, to: Int) -> Bool {
+  any at in 0..statuses.size { from < at < to and statuses[at] == :travel }
+}
+
+// Nobody has to be in two places, at work or at home, without a travel day in between.
 pub proof fn can_get_there(
-  statuses: [Status],
-  days: [Day],
-  previous: Int,
-  next: Int,
+  plan: Schedule,
   performer: Performer,
   policy: Policy,
+  statuses: [Status],
+  from: Int,
+  to: Int,
 ) {
-  require is_gap(days, previous, next, performer)
-  require follows_rules(statuses, days, previous, next, performer, policy)
-  require days[previous].place.key != days[next].place.key
-  require days[previous + 1..next].any(day => day.kind == :move)  // Only a move changes the place.
-  claim statuses[previous + 1..next].has(:travel)
+  require statuses == book(plan, performer, policy)
+  require from <= to, has_place(statuses, from), has_place(statuses, to)
+  claim place_on(statuses, plan.days, performer, from)
+      == place_on(statuses, plan.days, performer, to)
+    or travels_between(statuses, from, to)
+  decreases to - from
 
-  if earns_release(days, previous, next, performer, policy) {
-    prove statuses[previous + 1] == :travel or statuses[next - 1] == :travel
+  if from == to { return }
+  spec next = next_with_place(statuses, from)
+  can_get_there(plan, performer, policy, statuses, next, to)
+  if is_free(statuses, from) or is_free(statuses, next) {
+    leaves_home_by_travel(plan, performer, policy, statuses, from)
+    leaves_home_by_travel(plan, performer, policy, statuses, next - 1)
   } else {
-    spec last_move = days[previous + 1..next].find_last_where(day => day.kind == :move) else 0
-    prove statuses[previous + 1 + last_move] == :travel
+    travels_in_gap(plan, performer, policy, statuses, from, next)
   }
 }
 
@@ -50,5 +78,69 @@ pub proof fn is_paid_or_free(
     prove start < end
     prove days[start..end].count(day => counts_toward_gap(day, policy)) >= policy.minimum_gap
     prove every status in statuses[start..end] { status == :released }
+  }
+}
+
+// The rest are steps in the proof of `can_get_there`.
+
+spec fn next_with_place(statuses: [Status], after: Int) -> Int {
+  claim after < result and has_place(statuses, result)
+  claim every at in after + 1..result { not has_place(statuses, at) }
+  decreases statuses.size - after
+
+  if has_place(statuses, after + 1) { after + 1 } else { next_with_place(statuses, after + 1) }
+}
+
+// The day next to a free one is spent at home or traveling.
+proof fn leaves_home_by_travel(
+  plan: Schedule,
+  performer: Performer,
+  policy: Policy,
+  statuses: [Status],
+  at: Int,
+) {
+  require statuses == book(plan, performer, policy)
+  claim if is_free(statuses, at) {
+    is_free(statuses, at + 1)
+      or statuses[at + 1] == :travel
+      or statuses[at + 1] == :work and is_home(plan.days[at + 1], performer)
+  }
+
+  claim if is_free(statuses, at + 1) {
+    is_free(statuses, at)
+      or statuses[at] == :travel
+      or statuses[at] == :work and is_home(plan.days[at], performer)
+  }
+
+  if not 0 <= at < statuses.size - 1 { return }
+  spec earlier = plan.days[..at + 1].find_last_where(day => has_scene(day, performer))
+  spec later = plan.days[at + 1..].find_where(day => has_scene(day, performer))
+  if earlier is some(previous) and later is some(offset) {
+    prove is_gap(plan.days, previous, at + 1 + offset, performer)
+    prove follows_rules(statuses, plan.days, previous, at + 1 + offset, performer, policy)
+  }
+}
+
+proof fn travels_in_gap(
+  plan: Schedule,
+  performer: Performer,
+  policy: Policy,
+  statuses: [Status],
+  previous: Int,
+  next: Int,
+) {
+  require statuses == book(plan, performer, policy)
+  require is_gap(plan.days, previous, next, performer)
+  claim plan.days[previous].place.key == plan.days[next].place.key
+    or travels_between(statuses, previous, next)
+
+  if plan.days[previous].place.key == plan.days[next].place.key { return }
+  schedule.has_move_between(plan.days, previous, next)
+  prove follows_rules(statuses, plan.days, previous, next, performer, policy)
+  if earns_release(plan.days, previous, next, performer, policy) {
+    prove statuses[previous + 1] == :travel or statuses[next - 1] == :travel
+  } else {
+    spec last_move = plan.days[previous + 1..next].find_last_where(day => day.kind == :move) else 0
+    prove statuses[previous + 1 + last_move] == :travel
   }
 }
