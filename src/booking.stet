@@ -22,6 +22,12 @@ pub fn Booking.count(self, wanted: Status) -> Int { @statuses.count(status => st
 pub fn Booking.paid_days(self) -> Int { @statuses.count(status => status.is_booked()) }
 
 pub fn book_cast(plan: Schedule, production: Rules) -> List<Booking> {
+  // The whole cast is booked, once each and in order.
+  claim result.map(booked => booked.performer) == production.cast.values()
+  claim every booked in result {
+    booked.statuses == book(plan, booked.performer, production.policy)
+  }
+
   production.cast.map((_, performer) => {
     Booking { performer, statuses: book(plan, performer, production.policy) }
   })

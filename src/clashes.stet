@@ -3,6 +3,20 @@ import printf
 import ./booking { Booking }
 import ./schedule { Schedule }
 
+// The performer is needed on this day, but has said that they're unavailable.
+pub spec fn is_needed_but_absent(plan: Schedule, booked: Booking, at: Int) -> Bool {
+  booked.statuses.get(at) is some(:work | :hold | :travel)
+    and any absence in booked.performer.absences {
+      absence.first_day <= plan.first_day + at <= absence.last_day
+    }
+}
+
+pub spec fn has_any(plan: Schedule, bookings: [Booking]) -> Bool {
+  any booked in bookings {
+    any at in 0..booked.statuses.size { is_needed_but_absent(plan, booked, at) }
+  }
+}
+
 pub fn is_clash(plan: Schedule, booked: Booking, at: Size) -> Bool {
   booked.statuses[at].is_booked()
     and booked.performer.absences.any(absence => absence.covers(plan.first_day + at))
@@ -12,12 +26,7 @@ pub fn is_clash(plan: Schedule, booked: Booking, at: Size) -> Bool {
 pub fn find(plan: Schedule, booked: Booking) -> List<Size> {
   claim every at in result { at < booked.statuses.size }
   claim every at in 0..booked.statuses.size {
-    is_needed = booked.statuses[at] is :work | :hold | :travel
-    is_unavailable = any absence in booked.performer.absences {
-      absence.first_day <= plan.first_day + at <= absence.last_day
-    }
-
-    result.has(at) == (is_needed and is_unavailable)
+    result.has(at) == is_needed_but_absent(plan, booked, at)
   }
 
   var found = List<Size>()
@@ -29,11 +38,20 @@ pub fn find(plan: Schedule, booked: Booking) -> List<Size> {
 }
 
 pub fn exist(plan: Schedule, bookings: [Booking]) -> Bool {
+  claim result == has_any(plan, bookings)
+
   bookings.any(booked => not find(plan, booked).is_empty())
 }
 
 // Lists every clash under `title`, or says that there are none.
 pub fn report(title: Str, plan: Schedule, bookings: [Booking]) -> Text {
+  // No clash is left out.
+  claim every booked in bookings {
+    every at in 0..booked.statuses.size {
+      if is_needed_but_absent(plan, booked, at) { result.contains(describe(plan, booked, at)) }
+    }
+  }
+
   found = bookings.flat_map(booked => find(plan, booked).map(at => describe(plan, booked, at)))
   if found.is_empty() { return "{title}: none.\n" }
   "{title}: {found.size}\n{found.join("")}"

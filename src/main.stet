@@ -43,6 +43,14 @@ fn load<T: Owned>(file: cli.File, parse: fn(Str) -> T fails Mistake) -> T {
 }
 
 fn run(options: Options) -> Report {
+  claim if succeeds {
+    if options.revised is none {
+      day_out_of_days returned result
+    } else {
+      reshuffle returned result
+    }
+  }
+
   production = load(options.rules, text => rules.parse(text))
   plan = load(options.schedule, text => schedule_file.parse(text, production))
   file = options.revised else return day_out_of_days(plan, production)
@@ -50,6 +58,9 @@ fn run(options: Options) -> Report {
 }
 
 fn day_out_of_days(plan: Schedule, production: Rules) -> Report {
+  claim result.has_clashes == clashes.has_any(plan, booking.book_cast(plan, production))
+  claim result.text.ends_with(clashes.report("Clashes", plan, booking.book_cast(plan, production)))
+
   bookings = booking.book_cast(plan, production)
   sections = [chart.report(plan, bookings), clashes.report("Clashes", plan, bookings)]
   Report { text: sections.join("\n"), has_clashes: clashes.exist(plan, bookings) }
@@ -57,6 +68,14 @@ fn day_out_of_days(plan: Schedule, production: Rules) -> Report {
 
 // Lists both schedules' clashes, but only those that remain decide the exit code.
 fn reshuffle(plan: Schedule, revised: Schedule, production: Rules) -> Report {
+  claim result.has_clashes == clashes.has_any(revised, booking.book_cast(revised, production))
+  claim result.text.contains(
+    clashes.report("Clashes before", plan, booking.book_cast(plan, production))
+  )
+  claim result.text.ends_with(
+    clashes.report("Clashes now", revised, booking.book_cast(revised, production))
+  )
+
   bookings = booking.book_cast(plan, production)
   revised_bookings = booking.book_cast(revised, production)
   sections = [
@@ -68,6 +87,12 @@ fn reshuffle(plan: Schedule, revised: Schedule, production: Rules) -> Report {
 }
 
 fn main() -> u8 {
+  // Unless the output was lost, the whole report is printed, and the exit code tells of a clash.
+  claim every run returned report {
+    result == 3
+      or io.printed() == report.text.bytes and result == if report.has_clashes { 1 } else { 0 }
+  }
+
   options = cli.read<Options>("dood") catch e { return cli.report(e) }
   report = run(options) catch e {
     return io.report(exit_bad_input, "dood: {system.unquoted_line(e.message)}")
