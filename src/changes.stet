@@ -1,6 +1,7 @@
 // Compares two schedules by date, to find who must be told about a reshuffle.
 import printf
 import ./booking { Booking, Status }
+import ./changes_spec { is_changed, scenes_on }
 import ./pages { Eighths }
 import ./schedule { Day, Scene, Schedule }
 
@@ -11,7 +12,7 @@ data Diary { plan: read Schedule, booked: read Booking }
 type Duty = free | hold | travel | work(place_key: Text, scenes: List<Call>)
 
 // What they have to learn for a scene. Who else is in it doesn't concern them.
-data Call { number: Text, length: Eighths, part_of: Eighths? }
+pub data Call { number: Text, length: Eighths, part_of: Eighths? }
 
 fn Diary.end_day(self) -> Int { @plan.first_day + @booked.statuses.size }
 
@@ -29,6 +30,8 @@ fn Diary.status(self, day: Int) -> Status {
 fn Diary.day(self, day: Int) -> read Day { @plan.days[day - @plan.first_day] }
 
 fn Diary.calls(self, day: Int) -> List<Call> {
+  claim result == scenes_on(@plan, @booked.performer.number, day)
+
   @day(day).scenes
     .filter(scene => scene.cast.has(@booked.performer.number))
     .map(scene => Call { number: scene.number, length: scene.length, part_of: scene.part_of })
@@ -39,18 +42,50 @@ fn Diary.duty(self, day: Int) -> Duty {
     :outside | :rest | :released => :free
     :hold => :hold
     :travel => :travel
-    :work => {
-      // The order of scenes within a day is a matter for the call sheet.
-      var calls = @calls(day)
-      calls.sort_by(call => (call.number[..], call.length))
-      :work(@day(day).place.key, calls)
-    }
+    :work => :work(@day(day).place.key, in_order(@calls(day)))
+  }
+}
+
+// The order of scenes within a day is a matter for the call sheet, so they're sorted to be
+// compared.
+fn in_order(take calls: List<Call>) -> List<Call> {
+  claim is_permutation(result, old calls)
+  claim result.sorted((one, other) => one.sort_key() < other.sort_key())
+
+  calls.sort_by(call => call.sort_key())
+  calls
+}
+
+// Only equal calls tie.
+fn Call.sort_key(self) -> (Str, Int, Int) { (@number, @length, @part_of else -1) }
+
+fn differs(before: Diary, after: Diary, day: Int) -> Bool {
+  claim result == is_changed(before.plan, before.booked, after.plan, after.booked, day)
+
+  was = before.duty(day)
+  now = after.duty(day)
+  if was is :work(_, old_calls) and now is :work(_, new_calls) {
+    proof has_one_order(old_calls, new_calls)
+  }
+
+  was != now
+}
+
+proof fn has_one_order(calls: [Call], others: [Call]) {
+  require calls.sorted((one, other) => one.sort_key() < other.sort_key())
+  require others.sorted((one, other) => one.sort_key() < other.sort_key())
+  claim is_permutation(calls, others) == (calls == others)
+
+  if is_permutation(calls, others) {
+    permutation_sorted(calls, others, (one, other) => one.sort_key() < other.sort_key())
   }
 }
 
 // Returns the dates on which the performer's duty differs, in order.
 fn changed_days(before: Diary, after: Diary) -> List<Int> {
-  claim every day: Int { result.has(day) == (before.duty(day) != after.duty(day)) }
+  claim every day: Int {
+    result.has(day) == is_changed(before.plan, before.booked, after.plan, after.booked, day)
+  }
 
   // Nobody gains or loses a work, hold or travel day without being told.
   claim every day: Int {
@@ -65,7 +100,7 @@ fn changed_days(before: Diary, after: Diary) -> List<Int> {
     before.end_day(),
     after.end_day(),
   ) {
-    if before.duty(day) != after.duty(day) { changed.push(day) }
+    if differs(before, after, day) { changed.push(day) }
   }
 
   changed

@@ -1,0 +1,39 @@
+// What counts as a change to a performer's days. It's written from the rules, and calls none of the
+// code that finds the changes.
+import ./booking { Booking, Status }
+import ./changes { Call }
+import ./schedule { Schedule }
+
+// Any date that isn't a work, hold or travel day is the performer's own, and gives none.
+pub spec fn booked_as(plan: Schedule, booked: Booking, day: Int) -> Status? {
+  status = booked.statuses.get(day - plan.first_day) else return none
+  if status is :work | :hold | :travel { status } else { none }
+}
+
+pub spec fn place_on(plan: Schedule, day: Int) -> Text? {
+  if plan.days.get(day - plan.first_day) is some(found) { found.place.key } else { none }
+}
+
+// The number and lengths of each scene that the performer has on this date.
+pub spec fn scenes_on(plan: Schedule, cast_number: Int, day: Int) -> [Call] {
+  found = plan.days.get(day - plan.first_day) else return []
+  found.scenes
+    .filter(scene => scene.cast.has(cast_number))
+    .map(scene => Call { number: scene.number, length: scene.length, part_of: scene.part_of })
+}
+
+pub spec fn is_changed(
+  old_plan: Schedule,
+  before: Booking,
+  new_plan: Schedule,
+  after: Booking,
+  day: Int,
+) -> Bool {
+  if booked_as(old_plan, before, day) != booked_as(new_plan, after, day) { return true }
+  if booked_as(old_plan, before, day) != :work { return false }
+  place_on(old_plan, day) != place_on(new_plan, day)
+    or not is_permutation(
+      scenes_on(old_plan, before.performer.number, day),
+      scenes_on(new_plan, after.performer.number, day),
+    )
+}
