@@ -1,7 +1,7 @@
 // Compares two schedules by date, to find who must be told about a reshuffle.
 import printf
 import ./booking { Booking, Status }
-import ./changes_spec { is_changed, scenes_on }
+import ./changes_spec { is_changed, must_be_told, scenes_on }
 import ./pages { Eighths }
 import ./schedule { Day, Scene, Schedule }
 
@@ -106,7 +106,41 @@ fn changed_days(before: Diary, after: Diary) -> List<Int> {
   changed
 }
 
-// Both lists of bookings are for the same cast, in the same order.
+// Someone who must be told, by their position in the cast, and the dates that changed for them.
+data Change { who: Size, days: List<Int> }
+
+fn find_changes(
+  old_plan: Schedule,
+  old_bookings: [Booking],
+  new_plan: Schedule,
+  new_bookings: [Booking],
+) -> List<Change> {
+  require old_bookings.size == new_bookings.size
+
+  // Everyone who has a changed date is listed, and nobody else is.
+  claim every change in result { change.who < new_bookings.size }
+  claim every who in 0..new_bookings.size {
+    result.any(change => change.who == who)
+      == must_be_told(old_plan, old_bookings[who], new_plan, new_bookings[who])
+  }
+
+  claim every change in result {
+    every day: Int {
+      change.days.has(day)
+        == is_changed(old_plan, old_bookings[change.who], new_plan, new_bookings[change.who], day)
+    }
+  }
+
+  var found = List<Change>()
+  for who, booked in new_bookings {
+    before = Diary { plan: old_plan, booked: old_bookings[who] }
+    days = changed_days(before, Diary { plan: new_plan, booked })
+    if not days.is_empty() { found.push(Change { who, days }) }
+  }
+
+  found
+}
+
 pub fn report(
   old_plan: Schedule,
   old_bookings: [Booking],
@@ -114,19 +148,34 @@ pub fn report(
   new_bookings: [Booking],
 ) -> Text {
   require old_bookings.size == new_bookings.size
-
-  var names = List<Text>(), notices = List<Text>()
-  for at, booked in new_bookings {
-    before = Diary { plan: old_plan, booked: old_bookings[at] }
-    after = Diary { plan: new_plan, booked }
-    changed = changed_days(before, after)
-    if changed.is_empty() { continue }
-    names.push(booked.performer.label())
-    notices.push(notice(before, after, changed))
+  proved require every who in 0..new_bookings.size {
+    old_bookings[who].performer == new_bookings[who].performer
   }
 
-  if names.is_empty() { return "Nobody needs to be told.\n" }
-  ([printable_line("Must be told: {names.join(", ")}")] + notices).join("\n")
+  // The report names those who were found, and has a notice for each of them.
+  claim result.starts_with(
+    heading(find_changes(old_plan, old_bookings, new_plan, new_bookings), new_bookings)
+  )
+
+  claim every change in find_changes(old_plan, old_bookings, new_plan, new_bookings) {
+    before = Diary { plan: old_plan, booked: old_bookings[change.who] }
+    after = Diary { plan: new_plan, booked: new_bookings[change.who] }
+    result.contains(notice(before, after, change.days))
+  }
+
+  found = find_changes(old_plan, old_bookings, new_plan, new_bookings)
+  notices = found.map(change => {
+    before = Diary { plan: old_plan, booked: old_bookings[change.who] }
+    notice(before, Diary { plan: new_plan, booked: new_bookings[change.who] }, change.days)
+  })
+
+  ([heading(found, new_bookings)] + notices).join("\n")
+}
+
+fn heading(found: [Change], bookings: [Booking]) -> Text {
+  if found.is_empty() { return "Nobody needs to be told.\n" }
+  names = found.map(change => bookings[change.who].performer.label())
+  printable_line("Must be told: {names.join(", ")}")
 }
 
 fn notice(before: Diary, after: Diary, changed: [Int]) -> Text {

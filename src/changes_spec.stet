@@ -37,3 +37,12 @@ pub spec fn is_changed(
       scenes_on(new_plan, after.performer.number, day),
     )
 }
+
+pub spec fn must_be_told(
+  old_plan: Schedule,
+  before: Booking,
+  new_plan: Schedule,
+  after: Booking,
+) -> Bool {
+  any day: Int { is_changed(old_plan, before, new_plan, after, day) }
+}

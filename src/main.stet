@@ -68,6 +68,14 @@ fn day_out_of_days(plan: Schedule, production: Rules) -> Report {
 
 // Lists both schedules' clashes, but only those that remain decide the exit code.
 fn reshuffle(plan: Schedule, revised: Schedule, production: Rules) -> Report {
+  claim result.text.starts_with(
+    changes.report(
+      plan,
+      booking.book_cast(plan, production),
+      revised,
+      booking.book_cast(revised, production),
+    )
+  )
   claim result.has_clashes == clashes.has_any(revised, booking.book_cast(revised, production))
   claim result.text.contains(
     clashes.report("Clashes before", plan, booking.book_cast(plan, production))
