@@ -1,0 +1,130 @@
+// What must never happen to a performer in a reshuffle. These claims start from the two schedules
+// alone, and don't restate what counts as a change.
+import ./booking { Booking, Status, book }
+import ./booking_spec { counts_toward_gap, earns_release, follows_rules, has_scene, is_gap }
+import ./changes_spec { is_changed, must_be_told, scenes_on }
+import ./rules { Performer, Policy }
+import ./schedule { Day, Schedule }
+
+spec fn plays(plan: Schedule, performer: Performer, scene_number: Text, day: Int) -> Bool {
+  plan.days.get(day - plan.first_day) is some(found) and any scene in found.scenes {
+    scene.number == scene_number and scene.cast.has(performer.number)
+  }
+}
+
+// Nobody misses a scene that has moved to a date, or turns up for one that has moved from it.
+pub proof fn hears_of_a_moved_scene(
+  old_plan: Schedule,
+  new_plan: Schedule,
+  performer: Performer,
+  policy: Policy,
+  scene_number: Text,
+  day: Int,
+) {
+  require plays(old_plan, performer, scene_number, day)
+    != plays(new_plan, performer, scene_number, day)
+  claim is_changed(
+    old_plan,
+    Booking { performer, statuses: book(old_plan, performer, policy) },
+    new_plan,
+    Booking { performer, statuses: book(new_plan, performer, policy) },
+    day,
+  )
+
+  prove plays(old_plan, performer, scene_number, day)
+    == scenes_on(old_plan, performer.number, day).any(call => call.number == scene_number)
+  prove plays(new_plan, performer, scene_number, day)
+    == scenes_on(new_plan, performer.number, day).any(call => call.number == scene_number)
+}
+
+// The two schedules have the same shoot days, days off and moves.
+spec fn has_same_calendar(old_plan: Schedule, new_plan: Schedule) -> Bool {
+  old_plan.first_day == new_plan.first_day
+    and old_plan.days.size == new_plan.days.size
+    and every at in 0..old_plan.days.size {
+      old_plan.days[at].kind == new_plan.days[at].kind
+        and old_plan.days[at].place.key == new_plan.days[at].place.key
+    }
+}
+
+// Nobody is troubled by a reshuffle of other people's scenes, or of the order within a day.
+pub proof fn is_left_in_peace(
+  old_plan: Schedule,
+  new_plan: Schedule,
+  performer: Performer,
+  policy: Policy,
+) {
+  require has_same_calendar(old_plan, new_plan)
+  require every day: Int {
+    is_permutation(
+      scenes_on(old_plan, performer.number, day),
+      scenes_on(new_plan, performer.number, day),
+    )
+  }
+
+  claim not must_be_told(
+    old_plan,
+    Booking { performer, statuses: book(old_plan, performer, policy) },
+    new_plan,
+    Booking { performer, statuses: book(new_plan, performer, policy) },
+  )
+
+  prove every at in 0..old_plan.days.size {
+    has_scene(old_plan.days[at], performer) == has_scene(new_plan.days[at], performer)
+  } by {
+    prove has_scene(old_plan.days[at], performer)
+      == (scenes_on(old_plan, performer.number, old_plan.first_day + at).size > 0)
+    prove has_scene(new_plan.days[at], performer)
+      == (scenes_on(new_plan, performer.number, old_plan.first_day + at).size > 0)
+  }
+
+  prove every at in 0..old_plan.days.size {
+    book(old_plan, performer, policy)[at] == book(new_plan, performer, policy)[at]
+  } by {
+    is_booked_alike(old_plan, new_plan, performer, policy, at)
+  }
+}
+
+proof fn is_booked_alike(
+  old_plan: Schedule,
+  new_plan: Schedule,
+  performer: Performer,
+  policy: Policy,
+  at: Int,
+) {
+  require has_same_calendar(old_plan, new_plan), 0 <= at < old_plan.days.size
+  require every other in 0..old_plan.days.size {
+    has_scene(old_plan.days[other], performer) == has_scene(new_plan.days[other], performer)
+  }
+
+  claim book(old_plan, performer, policy)[at] == book(new_plan, performer, policy)[at]
+
+  if has_scene(old_plan.days[at], performer) { return }
+  spec earlier = old_plan.days[..at].find_last_where(day => has_scene(day, performer))
+  spec later = old_plan.days[at..].find_where(day => has_scene(day, performer))
+  if earlier is some(previous) and later is some(offset) {
+    spec next = at + offset
+    prove is_gap(old_plan.days, previous, next, performer)
+    prove is_gap(new_plan.days, previous, next, performer)
+    prove old_plan.days[previous + 1..next].count(day => counts_toward_gap(day, policy))
+      == new_plan.days[previous + 1..next].count(day => counts_toward_gap(day, policy))
+    prove earns_release(old_plan.days, previous, next, performer, policy)
+      == earns_release(new_plan.days, previous, next, performer, policy)
+    prove follows_rules(
+      book(old_plan, performer, policy),
+      old_plan.days,
+      previous,
+      next,
+      performer,
+      policy,
+    )
+    prove follows_rules(
+      book(new_plan, performer, policy),
+      new_plan.days,
+      previous,
+      next,
+      performer,
+      policy,
+    )
+  }
+}
