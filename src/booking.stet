@@ -2,6 +2,7 @@
 import ./booking_spec { due_in_gap, due_outside, earns_release, follows_rules, has_scene, is_gap }
 import ./rules { Performer, Policy, Rules }
 import ./schedule { Day, Schedule }
+import ./schedule_spec
 
 pub type Status =
   | outside  // Before the performer starts, or after they finish.
@@ -112,7 +113,7 @@ fn fill_gap(
   policy: Policy,
 ) {
   require previous < next < days.size, statuses.size == days.size
-  proved require schedule.only_moves_change_place(days), days[next].kind == :shoot
+  proved require schedule_spec.only_moves_change_place(days), days[next].kind == :shoot
   claim never panics
   claim follows_rules(statuses, days, previous, next, performer, policy)
   claim every at in 0..statuses.size { previous < at < next or statuses[at] == (old statuses)[at] }
@@ -126,7 +127,7 @@ type Gap = released(free_start: Int, free_end: Int) | held(travel_day: Int?)
 
 fn plan_gap(days: [Day], previous: Size, next: Size, performer: Performer, policy: Policy) -> Gap {
   require previous < next < days.size
-  proved require schedule.only_moves_change_place(days), days[next].kind == :shoot
+  proved require schedule_spec.only_moves_change_place(days), days[next].kind == :shoot
   claim never panics
   claim (result is :released(_, _)) == earns_release(days, previous, next, performer, policy)
   claim every at in previous + 1..next {
@@ -143,7 +144,7 @@ fn plan_gap(days: [Day], previous: Size, next: Size, performer: Performer, polic
 
   // A held performer stays put until the company makes the move that takes it to their next scene.
   if days[previous].place.key == days[next].place.key { return :held(none) }
-  proof schedule.has_move_between(days, previous, next)
+  proof schedule_spec.has_move_between(days, previous, next)
   last_move = days[previous + 1..next].find_last_where(day => day.kind == :move)
     else panic("only a move changes the company's place")
   :held(previous + 1 + last_move)

@@ -6,6 +6,7 @@ import ./booking_spec {
 }
 import ./rules { Performer, Policy }
 import ./schedule { Day, Schedule }
+import ./schedule_spec
 
 // A performer is at home on these days, which include those before and after the schedule.
 spec fn is_free(statuses: [Status], at: Int) -> Bool {
@@ -135,7 +136,7 @@ proof fn travels_in_gap(
     or travels_between(statuses, previous, next)
 
   if plan.days[previous].place.key == plan.days[next].place.key { return }
-  schedule.has_move_between(plan.days, previous, next)
+  schedule_spec.has_move_between(plan.days, previous, next)
   prove follows_rules(statuses, plan.days, previous, next, performer, policy)
   if earns_release(plan.days, previous, next, performer, policy) {
     prove statuses[previous + 1] == :travel or statuses[next - 1] == :travel

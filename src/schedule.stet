@@ -3,6 +3,10 @@ import time
 import zone
 import ./pages { Eighths }
 import ./places { Place }
+import ./schedule_spec {
+  all_scenes, has_spare_ends, only_moves_change_place, only_shoot_days_have_scenes, parts_add_up,
+  repeats_only_in_parts, total_length,
+}
 
 // A scene, or the part of one that's shot on one day. `length` and `cast` are just that part's.
 pub data Scene {
@@ -22,35 +26,19 @@ pub type Schedule { pub readonly first_day: time.DayNumber, pub readonly days: L
   claim has_spare_ends(@days)
   claim only_shoot_days_have_scenes(@days)
   claim only_moves_change_place(@days)
-
-// There's a day off at each end that isn't in the file, on which a performer may have to travel.
-pub spec fn has_spare_ends(days: [Day]) -> Bool {
-  days.size >= 2 and days[0].kind == :off and days[days.size - 1].kind == :off
-}
-
-pub spec fn only_shoot_days_have_scenes(days: [Day]) -> Bool {
-  every day in days { day.kind == :shoot or day.scenes.is_empty() }
-}
-
-pub spec fn only_moves_change_place(days: [Day]) -> Bool {
-  every at in 1..days.size {
-    days[at].kind == :move or days[at].place.key == days[at - 1].place.key
-  }
-}
+  claim repeats_only_in_parts(all_scenes(@days))
+  claim parts_add_up(all_scenes(@days))
+  claim total_length(all_scenes(@days)) <= Int.max_value()
 
 pub fn Schedule.new(first_day: time.DayNumber, take days: List<Day>) -> Schedule {
   proved require has_spare_ends(days)
   proved require only_shoot_days_have_scenes(days)
   proved require only_moves_change_place(days)
+  proved require repeats_only_in_parts(all_scenes(days))
+  proved require parts_add_up(all_scenes(days))
+  proved require total_length(all_scenes(days)) <= Int.max_value()
 
   Schedule { first_day, days }
-}
-
-// The company can't be in another place unless there was a move in between.
-pub proof fn has_move_between(days: [Day], from: Int, to: Int) {
-  require only_moves_change_place(days), 0 <= from <= to < days.size
-  claim days[from].place.key == days[to].place.key
-    or any at in from + 1..to + 1 { days[at].kind == :move }
 }
 
 pub fn Schedule.date(self, at: Size) -> time.Date { time.Date.from_day_number(@first_day + at) }

@@ -6,9 +6,15 @@ import ./pages { Eighths }
 import ./places { Place }
 import ./rules { Rules }
 import ./schedule { Day, Scene, Schedule }
+import ./schedule_spec {
+  all_scenes, only_moves_change_place, only_shoot_days_have_scenes, parts_add_up,
+  repeats_only_in_parts, scheduled_length, total_length,
+}
 
 // A scene, and where it was written.
 data Strip { line: Line, scene: Scene }
+
+spec fn scenes_of(strips: [Strip]) -> [Scene] { strips.map(strip => strip.scene) }
 
 pub fn parse(text: Str, production: Rules) -> Schedule {
   all = lines.split(text)
@@ -18,8 +24,9 @@ pub fn parse(text: Str, production: Rules) -> Schedule {
   var strips = List<Strip>()
   for line in all {
     invariant days.size >= 1 and days[0].kind == :off
-    invariant schedule.only_shoot_days_have_scenes(days)
-    invariant schedule.only_moves_change_place(days)
+    invariant only_shoot_days_have_scenes(days)
+    invariant only_moves_change_place(days)
+    invariant scenes_of(strips) == all_scenes(days)
 
     if line.keyword == "scene" {
       scene = parse_scene(line, production)
@@ -127,6 +134,8 @@ fn parse_length(line: Line, text: Str) -> Eighths {
 
 // Every other sum of lengths is a part of this one, so none of them can overflow.
 fn check_total_fits(strips: [Strip]) {
+  claim succeeds == (total_length(scenes_of(strips)) <= Int.max_value())
+
   var total = 0
   for strip in strips {
     total = total.checked_add(strip.scene.length)
@@ -134,10 +143,22 @@ fn check_total_fits(strips: [Strip]) {
   }
 }
 
-// A scene may appear more than once only if each appearance is declared as a part.
 fn check_repeats(strips: [Strip]) {
+  claim succeeds == repeats_only_in_parts(scenes_of(strips))
+
   var is_in_parts = Map<Text, Bool>()
-  for strip in strips {
+  for at, strip in strips {
+    invariant repeats_only_in_parts(scenes_of(strips)[..at])
+    invariant every done in 0..at {
+      is_in_parts.get(strips[done].scene.number) == (strips[done].scene.part_of is not none)
+    }
+
+    invariant every number: Text {
+      if is_in_parts.has(number) {
+        any done in 0..at { strips[done].scene.number == number }
+      }
+    }
+
     number = strip.scene.number
     is_part = strip.scene.part_of is not none
     if is_in_parts.get(number) is some(was_part) and not (was_part and is_part) {
@@ -149,20 +170,13 @@ fn check_repeats(strips: [Strip]) {
   }
 }
 
-spec fn scheduled_length(strips: [Strip], number: Text) -> Int {
-  strips.sum(strip => if strip.scene.number == number { strip.scene.length } else { 0 })
-}
-
 fn check_parts(strips: [Strip]) {
-  // A schedule passes exactly when each split scene's parts add up to its declared length.
-  claim succeeds == every strip in strips {
-    if strip.scene.part_of is some(whole) { scheduled_length(strips, strip.scene.number) == whole }
-  }
+  claim succeeds == parts_add_up(scenes_of(strips))
 
   var scheduled = Map<Text, Eighths>()
   for at, strip in strips {
     invariant every number: Text {
-      (scheduled.get(number) else 0) == scheduled_length(strips[..at], number)
+      (scheduled.get(number) else 0) == scheduled_length(scenes_of(strips)[..at], number)
     }
 
     scheduled.get_or_insert(strip.scene.number, 0) += strip.scene.length
