@@ -4,8 +4,8 @@ import zone
 import ./pages { Eighths }
 import ./places { Place }
 import ./schedule_spec {
-  all_scenes, has_spare_ends, only_moves_change_place, only_shoot_days_have_scenes, parts_add_up,
-  repeats_only_in_parts, total_length,
+  all_scenes, has_spare_ends, one_of_each, only_moves_change_place, only_shoot_days_have_scenes,
+  parts_add_up, repeats_only_in_parts, total_length,
 }
 
 // A scene, or the part of one that's shot on one day. `length` and `cast` are just that part's.
@@ -52,12 +52,24 @@ pub fn Day.calls(self, cast_number: Int) -> Bool {
   @scenes.any(scene => scene.cast.has(cast_number))
 }
 
-pub fn Day.length(self) -> Int { @scenes.sum(scene => scene.length) }
+pub fn Day.length(self) -> Int {
+  claim result == total_length(@scenes)
 
-pub fn Schedule.length(self) -> Int { @days.sum(day => day.length()) }
+  @scenes.sum(scene => scene.length)
+}
+
+pub fn Schedule.length(self) -> Int {
+  claim result == total_length(all_scenes(@days))
+
+  proof schedule_spec.adds_up_by_day(@days, 0)
+  @days.sum(day => day.length())
+}
 
 // Returns the length of the scenes, and parts of scenes, that one performer is in.
 pub fn Schedule.length_for(self, cast_number: Int) -> Int {
+  claim result == total_length(all_scenes(@days).filter(scene => scene.cast.has(cast_number)))
+
+  proof schedule_spec.adds_up_by_day(@days, cast_number)
   @days.sum(day => day.scenes.sum(scene => if scene.cast.has(cast_number) {
     scene.length
   } else {
@@ -67,5 +79,13 @@ pub fn Schedule.length_for(self, cast_number: Int) -> Int {
 
 // A scene that's shot in parts counts once.
 pub fn Schedule.scene_count(self) -> Int {
-  Set.of(@days.flat_map(day => day.scenes.map(scene => scene.number))).size
+  claim result == one_of_each(all_scenes(@days)).size
+
+  numbers = @days.flat_map(day => day.scenes.map(scene => scene.number))
+  distinct = Set.of(numbers)
+  prove numbers == all_scenes(@days).map(scene => scene.number)
+  spec script = one_of_each(all_scenes(@days))
+  proof pigeonhole(script, scene => scene.number, distinct.keys())
+  proof pigeonhole(distinct.keys(), number => number, script.map(scene => scene.number))
+  distinct.size
 }

@@ -48,3 +48,30 @@ pub spec fn parts_add_up(scenes: [Scene]) -> Bool {
     if scene.part_of is some(whole) { scheduled_length(scenes, scene.number) == whole }
   }
 }
+
+// The first appearance of each scene.
+pub spec fn one_of_each(scenes: [Scene]) -> [Scene] {
+  claim result.all_distinct(scene => scene.number)
+  claim every first in result { scenes.has(first) }
+  claim every scene in scenes { result.any(first => first.number == scene.number) }
+
+  last = scenes.last() else return []
+  earlier = one_of_each(scenes[..scenes.size - 1])
+  if earlier.any(scene => scene.number == last.number) { earlier } else { earlier + [last] }
+}
+
+// Pages can be added up day by day, for everyone or for one performer.
+pub proof fn adds_up_by_day(days: [Day], cast_number: Int) {
+  claim total_length(all_scenes(days)) == days.sum(day => total_length(day.scenes))
+  claim total_length(all_scenes(days).filter(scene => scene.cast.has(cast_number)))
+    == days.sum(day => day.scenes.sum(scene => if scene.cast.has(cast_number) {
+      scene.length
+    } else {
+      0
+    }))
+
+  last = days.last() else return
+  spec earlier = days[..days.size - 1]
+  adds_up_by_day(earlier, cast_number)
+  prove all_scenes(days) == all_scenes(earlier) + last.scenes
+}
