@@ -58,6 +58,7 @@ test "a performer travels the day before they start and the day after they finis
   expect codes("Rome d w w d", three_days) == "T SW WF T"
   expect codes("w", three_days, home: "Rome") == "T SWF T"
   expect codes("Rome w", three_days, home: "ROME") == "SWF"
+  expect codes("Málaga w", three_days, home: each("MÁLAGA", "Ma\u{301}laga")) == "SWF"
 }
 
 test "a held performer travels with the company, on its last move before their next scene" {

@@ -400,3 +400,36 @@ test "travel on the first and last days of the calendar is shown and compared" w
     expect changed.contains("  Fri 9999-12-31  free -> travel\n")
   })
 }
+
+test "everyone in a crowd scene is booked, and each of their clashes is reported" with scenarios {
+  with_files(() => {
+    numbers = List.filled_by(60, at => at * at * at)
+    cast = numbers.map(number => "cast | {number} | Extra\nunavailable | {number} | 2027-03-01\n")
+    write_file("crowd", "base | Bath\nminimum gap | 1 | shoot days\n{cast.join("")}")
+    listed = numbers.map(number => "{number}").reversed().join(each(",", " ", " , "))
+    write_file("riot", "day | 2027-03-01\nscene | 1 | 1 | {listed}")
+    run = run_command("crowd riot")
+    expect run.exit_code == 1
+    expect printed_clashes(run.stdout)
+      == numbers.map(number => "  {number} Extra: work on Mon 2027-03-01, but unavailable")
+
+    // They all live at the base, so nobody travels.
+    expect run.stdout.starts_with("Mar 2027      Mon 01\n")
+  })
+}
+
+test "control characters in the files never reach the terminal" with scenarios {
+  with_files(() => {
+    odd = "\u{1b}[2J"
+    write_file(
+      "odd",
+      "base | {odd}\nminimum gap | 1 | shoot days\ncast | 1 | {odd}\nunavailable | 1 | 2027-03-01 | {odd}",
+    )
+    write_file("first", "day | 2027-03-01\nscene | {odd} | 1 | 1\nmove | | Rome{odd}")
+    write_file("second", "day | 2027-03-02\nscene | {odd} | 1 | 1")
+    write_file("bad", "day | {odd}")
+    run = run_command(each("odd first", "odd first second", "odd bad"))
+    printed = run.stdout + run.stderr
+    expect printed.contains("[2J") and not printed.contains("\u{1b}")
+  })
+}

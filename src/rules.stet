@@ -70,6 +70,10 @@ fn parse_base(all: [Line]) -> Place {
 }
 
 fn parse_cast(all: [Line], base: Place) -> Map<Int, Performer> {
+  claim if succeeds {
+    every number, performer in result { performer.number == number }
+  }
+
   var performers = List<Performer>(), numbers = Set<Int>()
   for line in all {
     if line.keyword != "cast" { continue }

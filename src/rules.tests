@@ -25,6 +25,8 @@ test "the cast is put in order, and a line may name someone who's listed later" 
 test "a performer lives at the base, unless they're given a home" {
   rules = parse(required + "cast | 1 | Ann\ncast | 2 | Bo | Oslo")
   expect rules.cast.values().map(performer => performer.home.name) == ["London", "Oslo"]
+  expect parse("cast | 1 | Ann\nbase | Bath\nminimum gap | 3 | shoot days").cast[1].home.name
+    == "Bath"
   expect parse("") fails Mistake { line: none, message: `there's no "base" line` }
 }
 

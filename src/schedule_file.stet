@@ -104,9 +104,20 @@ fn parse_scene(line: Line, production: Rules) -> Scene {
   (length_text, whole_text) = cut_at_of(line.field(1))
   length = parse_length(line, length_text)
   part_of = whole_text.map(text => parse_length(line, text))
+  cast = parse_cast(line, line.field(2).replace(",", " ").words().list(), production)
+  Scene { number: scene_number(line.field(0)), length, part_of, cast }
+}
+
+fn parse_cast(line: Line, words: [Str], production: Rules) -> List<Int> {
+  // Everyone who's written on the line is in the scene, and nobody else is.
+  claim if succeeds {
+    result.size == words.size and every at, number in result {
+      words[at].parse_digits(10) == number and production.cast.has(number)
+    }
+  }
 
   var cast = List<Int>()
-  for word in line.field(2).replace(",", " ").words() {
+  for word in words {
     number = rules.listed_number(production.cast, line, word)
     if cast.has(number) {
       fail line.mistake("cast number {number} is in this scene twice")
@@ -115,7 +126,7 @@ fn parse_scene(line: Line, production: Rules) -> Scene {
     cast.push(number)
   }
 
-  Scene { number: scene_number(line.field(0)), length, part_of, cast }
+  cast
 }
 
 // Splits "3/8 of 2" into the part and the whole. The "of" may be in capitals.
