@@ -87,6 +87,8 @@ fn changed_days(before: Diary, after: Diary) -> List<Int> {
     result.has(day) == is_changed(before.plan, before.booked, after.plan, after.booked, day)
   }
 
+  claim result.is_empty() != must_be_told(before.plan, before.booked, after.plan, after.booked)
+
   // Nobody gains or loses a work, hold or travel day without being told.
   claim every day: Int {
     if before.status(day) is :work | :hold | :travel
@@ -103,6 +105,7 @@ fn changed_days(before: Diary, after: Diary) -> List<Int> {
     if differs(before, after, day) { changed.push(day) }
   }
 
+  prove changed.is_empty() or changed.has(changed[0])  // The first date shows that there is one.
   changed
 }
 

@@ -29,6 +29,8 @@ pub fn find(plan: Schedule, booked: Booking) -> List<Size> {
     result.has(at) == is_needed_but_absent(plan, booked, at)
   }
 
+  claim result.is_empty() or is_needed_but_absent(plan, booked, result[0])
+
   var found = List<Size>()
   for at in 0..booked.statuses.size {
     if is_clash(plan, booked, at) { found.push(at) }
