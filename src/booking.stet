@@ -73,12 +73,14 @@ pub fn book(plan: Schedule, performer: Performer, policy: Policy) -> List<Status
       statuses[later] == :outside and (later >= at or not has_scene(days[later], performer))
     }
 
+    // Each gap is settled when the loop reaches the work day that ends it.
     invariant every previous: Int, next: Int {
       if next < at and is_gap(days, previous, next, performer) {
         follows_rules(statuses, days, previous, next, performer, policy)
       }
     }
 
+    // The days before the start are settled at the first work day.
     invariant every done in 0..(last_worked else 0) {
       if every earlier in 0..done + 1 { not has_scene(days[earlier], performer) } {
         statuses[done] == due_outside(days, done + 1, performer)

@@ -76,7 +76,6 @@ pub proof fn is_paid_or_free(
   if earns_release(days, previous, next, performer, policy) {
     spec start = if is_home(days[previous], performer) { previous + 1 } else { previous + 2 }
     spec end = if is_home(days[next], performer) { next } else { next - 1 }
-    prove start < end
     prove days[start..end].count(day => counts_toward_gap(day, policy)) >= policy.minimum_gap
     prove every status in statuses[start..end] { status == :released }
   }

@@ -75,10 +75,6 @@ proof fn has_one_order(calls: [Call], others: [Call]) {
   require calls.sorted((one, other) => one.sort_key() < other.sort_key())
   require others.sorted((one, other) => one.sort_key() < other.sort_key())
   claim is_permutation(calls, others) == (calls == others)
-
-  if is_permutation(calls, others) {
-    permutation_sorted(calls, others, (one, other) => one.sort_key() < other.sort_key())
-  }
 }
 
 // Returns the dates on which the performer's duty differs, in order.

@@ -85,6 +85,7 @@ pub proof fn is_left_in_peace(
   }
 }
 
+// The calendar and a performer's own work days decide all of their other days.
 proof fn is_booked_alike(
   old_plan: Schedule,
   new_plan: Schedule,
@@ -104,7 +105,6 @@ proof fn is_booked_alike(
   spec later = old_plan.days[at..].find_where(day => has_scene(day, performer))
   if earlier is some(previous) and later is some(offset) {
     spec next = at + offset
-    prove is_gap(old_plan.days, previous, next, performer)
     prove is_gap(new_plan.days, previous, next, performer)
     prove old_plan.days[previous + 1..next].count(day => counts_toward_gap(day, policy))
       == new_plan.days[previous + 1..next].count(day => counts_toward_gap(day, policy))

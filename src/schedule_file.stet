@@ -159,7 +159,6 @@ fn check_repeats(strips: [Strip]) {
 
   var is_in_parts = Map<Text, Bool>()
   for at, strip in strips {
-    invariant repeats_only_in_parts(scenes_of(strips)[..at])
     invariant every done in 0..at {
       is_in_parts.get(strips[done].scene.number) == (strips[done].scene.part_of is not none)
     }
