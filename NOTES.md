@@ -33,7 +33,10 @@ SPEC.md is a brief, so these were decided without the owner. The first three aff
   so it's a paid hold for anyone held who doesn't travel.
 - A travel day is paid even when it falls on a day off.
 - A move within a shoot day isn't a `move`. A move to where the company already is gets refused.
-- Places, keywords and scene numbers ignore case.
+- Places, keywords (including the `of` in a length) and scene numbers ignore case. Places and scene
+  numbers also ignore whether an accented letter was typed as one character or two, but the accent
+  counts. Scene numbers are printed in capitals.
+- A control character in a name, a place or a reason is printed as a stand-in.
 - A scene may be 0 pages long, and may have any number of parts. `11/8` is a length, but `1/2` and
   `1 11/8` aren't.
 - A cast number that isn't in the rules, or a scene that's repeated without parts, is refused. Only

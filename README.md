@@ -58,18 +58,47 @@ optional.
 - Work, hold and travel days are paid, and each of them can clash.
 
 ## What's proved, and what's tested
-These are proved of the days that are worked out, once the files have been read:
-- A performer works on exactly the days that have their scenes.
+These are proved for every schedule and cast, once the files have been read.
+
+**Work and holds**
+- Everyone in the cast is booked, and works on exactly the days that have their scenes.
 - Every other day is held, released, traveled or left blank as "Holds and travel" says.
 - Nobody loses pay for a shoot or move day between scenes unless they're released for at least the
-  minimum number of days, and nobody works in two places without a travel day between.
-- The clashes found for a performer are exactly their work, hold and travel days on unavailable dates.
-- Every date on which a performer gains, loses or swaps a work, hold or travel day is found as a
-  change. Noticing other scenes, pages or places on a work day is only tested.
+  minimum number of days.
 
-On every run, a schedule is checked for split scenes whose parts don't add up, and that check is
-proved to refuse just those. Pages are counted as whole eighths, so nothing is rounded.
+**Travel**
+- Nobody has to be in two places, at work or at home, without a travel day between.
+- Any schedule that's read has a spare day at each end, and changes place only by a move. So working
+  out a performer's days can't crash.
 
-Reading the files, the chart's letters, the totals and all that's printed are only tested: by
-examples, against a separate plain model on generated schedules, on damaged input, and on a schedule
-of 100,000 scenes.
+**Pages**
+- The pages of a day, of a performer and of the schedule are the exact sums of their scenes' eighths.
+- A split scene counts once, in the number of scenes and in the schedule's pages.
+- Every run checks for a scene that's repeated without parts, for parts that don't add up and for a
+  total that's too large to count. Each check is proved to refuse just those, and no schedule is used
+  without passing them.
+
+**Clashes**
+- The clashes found are exactly the cast's work, hold and travel days on unavailable dates, and a
+  line is printed for each. What that line says, and that there are no others, is only tested.
+- Once a report is made, it's printed in full, and the exit code is 1 if there's a clash and 0 if
+  there isn't. The only other outcome is 3. That it's 3 only if output was lost is only tested.
+
+**Who must be told**
+- Those found are exactly the performers with a changed date, and their dates are exactly those that
+  changed. A date has changed if its work, hold or travel differs, or a work day's place, scenes or
+  pages.
+- So a date that gains or loses one of your scenes is always found. If the calendar and your own
+  scenes stay as they were, none is, whatever happens to other scenes or to the order within a day.
+- A notice is printed for each of those found. The names and dates that are written in it, and in
+  the `Must be told` line, are only tested.
+
+**Only tested**
+- Reading the files: which file is which, and how their text becomes dates, lengths, places, scene
+  numbers, casts and rules. That a sound file is accepted is only tested too.
+- The chart's letters and its `!`, each performer's start, finish and counts of days, and the wording
+  and layout of all that's printed, page lengths included.
+
+The tests use examples, damaged input and a schedule of 100,000 scenes. They also compare the reports
+with a separate plain model, on generated schedules for two performers. Those have several scenes a
+day and split scenes, and are reshuffled by moving, recasting, resizing and reordering them.
