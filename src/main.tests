@@ -433,3 +433,13 @@ test "control characters in the files never reach the terminal" with scenarios {
     expect printed.contains("[2J") and not printed.contains("\u{1b}")
   })
 }
+
+test "a soft line break can't hide an unavailable date or a day off" with scenarios {
+  with_files(() => {
+    advice = "this line has a soft line break in it: use an ordinary one, or a space"
+    write_file("busy", "{rules_text}\n# Ann's wedding\u{2028}unavailable | 1 | 2027-04-29")
+    expect run_command("busy plan") == refused("busy:6: {advice}")
+    write_file("soft", "day | 2027-03-01\nscene | 1 | 1 | 1 | INT. HALL\u{b}off\nday")
+    expect run_command("rules soft") == refused("soft:2: {advice}")
+  })
+}
