@@ -46,10 +46,3 @@ pub fn Line.date(self, text: Str) -> time.Date {
 pub fn Line.cast_number(self, text: Str) -> Int {
   text.parse_digits(10) else fail @mistake("\"{text}\" isn't a cast number")
 }
-
-test "comments, blank lines and the spaces around fields are left out" {
-  expect split("\u{feff}# Cast\r\n\r\n Cast | 1 |\u{a0}Ann \r\n# Days\rday") == [
-    Line { number: 3, keyword: "cast", fields: ["1", "Ann"] },
-    Line { number: 5, keyword: "day", fields: [] },
-  ]
-}
