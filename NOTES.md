@@ -36,7 +36,9 @@ SPEC.md is a brief, so these were decided without the owner. The first three aff
 - Places, keywords (including the `of` in a length) and scene numbers ignore case. Places and scene
   numbers also ignore whether an accented letter was typed as one character or two, but the accent
   counts. Scene numbers are printed in capitals.
-- A control character in a name, a place or a reason is printed as a stand-in.
+- A line ends at LF, CR or both. Any other kind of break in the middle of a line, such as a word
+  processor's soft break, is refused, even in a comment.
+- Any other control character in a name, a place or a reason is printed as a stand-in.
 - A scene may be 0 pages long, and may have any number of parts. `11/8` is a length, but `1/2` and
   `1 11/8` aren't.
 - A cast number that isn't in the rules, or a scene that's repeated without parts, is refused. Only

@@ -15,6 +15,11 @@ pub fn split(text: Str) -> List<Line> {
   var found = List<Line>()
   for index, line in unified.lines() {
     trimmed = unicode.trim(line)
+    if trimmed.chars.any(char => is_soft_break(char)) {
+      message = "this line has a soft line break in it: use an ordinary one, or a space"
+      fail Mistake { line: index + 1, message }
+    }
+
     if trimmed.is_empty() or trimmed.starts_with("#") { continue }
     var fields = List<Text>()
     for field in trimmed.split('|') { fields.push(unicode.trim(field)) }
@@ -23,6 +28,12 @@ pub fn split(text: Str) -> List<Line> {
   }
 
   found
+}
+
+// Some editors start a new line at these, and others don't. Either guess could be wrong without
+// warning, as with the DAY that ends a scene's description.
+fn is_soft_break(char: Char) -> Bool {
+  char is '\u{b}' | '\u{c}' | '\u{85}' | '\u{2028}' | '\u{2029}'
 }
 
 pub fn Line.mistake(self, take message: Text) -> Mistake { Mistake { line: @number, message } }
