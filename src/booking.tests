@@ -77,3 +77,10 @@ test "days spent traveling home and back don't count toward the gap" {
   expect codes("w Rome d d d w", three_days) == "SWD . . . T PWF T"
   expect codes("Rome w d w", "minimum gap | 1 | calendar days") == "T SW H WF T"
 }
+
+test "nobody travels to their own town because its name was typed another way" {
+  expect codes("İzmir w", three_days, home: each("İZMİR", "izmir")) == "SWF"
+  expect codes("Diyarbakır w", three_days, home: "DİYARBAKIR") == "SWF"
+  expect codes("New\u{a0}York w", three_days, home: each("New York", "New  York")) == "SWF"
+  expect codes("w", three_days, home: each("London\u{200e}", "\u{200b}")) == "SWF"
+}

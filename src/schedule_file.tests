@@ -123,3 +123,8 @@ test "a scene's number ignores case in any alphabet, and how an accent was typed
 test "an accent makes another scene" {
   expect read(monday + "scene | 1e | 1\nscene | 1é | 1").scene_count() == 2
 }
+
+test "a scene isn't counted twice because its number was typed another way" {
+  (one, other) = each(("7", "7\u{200b}"), ("7 pt", "7\u{a0}pt"), ("7i", "7İ"))
+  expect refusal(monday + "scene | {one} | 1\nscene | {other} | 1").contains("scheduled twice")
+}
