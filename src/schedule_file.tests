@@ -128,3 +128,54 @@ test "a scene isn't counted twice because its number was typed another way" {
   (one, other) = each(("7", "7\u{200b}"), ("7 pt", "7\u{a0}pt"), ("7i", "7İ"))
   expect refusal(monday + "scene | {one} | 1\nscene | {other} | 1").contains("scheduled twice")
 }
+
+// Places and scene numbers are both names that people type, and they have to follow one rule.
+fn is_same_name(one: Str, other: Str) -> Bool {
+  as_place = refusal(monday + "move | | {one}\nmove | | {other}")
+  as_scene = refusal(monday + "scene | {one} | 1\nscene | {other} | 1")
+  is_same = as_place.contains("is already in")
+  expect if is_same {
+    as_scene.contains("is scheduled twice")
+  } else {
+    as_place == "accepted" and as_scene == "accepted"
+  }
+
+  is_same
+}
+
+fn chars_where(is_wanted: fn(Char) -> Bool) -> List<Char> {
+  var found = List<Char>()
+  for code in 0..=0x10ffff {
+    if Char.of(u32(code)) is some(char) and is_wanted(char) { found.push(char) }
+  }
+
+  found
+}
+
+test "a name is the same in capitals and in small letters, in every alphabet" {
+  for letter in chars_where(char => unicode.is_upper(char) or unicode.is_lower(char)) {
+    name = "a{letter}b"
+    expect is_same_name(name, unicode.upper(name))
+    expect is_same_name(name, unicode.lower(name))
+    expect is_same_name(name, unicode.nfd(name))
+  }
+
+  // Turkish and Azerbaijani pair these in their own way.
+  expect is_same_name("aib", "AİB") and is_same_name("aıb", "AIB")
+}
+
+test "a name is the same with any spaces between its words, or with marks that can't be seen" {
+  for space in chars_where(char => char == '\t' or unicode.category(char) == :space_separator) {
+    expect is_same_name("La Paz", "La{space}Paz") and is_same_name("La Paz", "La {space}Paz")
+  }
+
+  for mark in chars_where(char => unicode.is_default_ignorable(char)) {
+    expect is_same_name("La Paz", "{mark} La {mark} P{mark}az{mark}")
+  }
+}
+
+test "any other letter, digit, accent or word makes another name" {
+  pieces = ["", "a", "á", "b", "i", "í", "z", "ż", "s", "ş", "0", "7", "-", " c", "c", "б", "東"]
+  (one, other) = (each(pieces), each(pieces))
+  expect is_same_name("1{one}", "1{other}") == (one == other)
+}
