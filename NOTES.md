@@ -34,8 +34,10 @@ SPEC.md is a brief, so these were decided without the owner. The first three aff
 - A travel day is paid even when it falls on a day off.
 - A move within a shoot day isn't a `move`. A move to where the company already is gets refused.
 - Places, keywords (including the `of` in a length) and scene numbers ignore case. Places and scene
-  numbers also ignore whether an accented letter was typed as one character or two, but the accent
-  counts. Scene numbers are printed in capitals.
+  numbers also ignore invisible marks, the kind and number of spaces between words, and whether an
+  accented letter was typed as one character or two. The accent counts, but the dot on an i doesn't,
+  so that İzmir, İZMİR and Izmir are one place. Scene numbers are printed in capitals.
+- A field with nothing visible in it is blank.
 - A line ends at LF, CR or both. Any other kind of break in the middle of a line, such as a word
   processor's soft break, is refused, even in a comment.
 - Any other control character in a name, a place or a reason is printed as a stand-in.

@@ -1,6 +1,7 @@
 // The layout that both input files share: one item on each line, with | between its fields.
 import time
 import unicode
+import ./names
 
 // Something that's wrong with a file. It has no line if it's about the file as a whole.
 pub data Mistake { line: Int? = none, message: Text }
@@ -22,7 +23,10 @@ pub fn split(text: Str) -> List<Line> {
 
     if trimmed.is_empty() or trimmed.starts_with("#") { continue }
     var fields = List<Text>()
-    for field in trimmed.split('|') { fields.push(unicode.trim(field)) }
+    for field in trimmed.split('|') {
+      fields.push(if names.is_blank(field) { "" } else { unicode.trim(field) })
+    }
+
     keyword = fields.remove(0).lower_ascii()
     found.push(Line { number: index + 1, keyword, fields })
   }

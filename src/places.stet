@@ -1,7 +1,7 @@
 // The places where a company shoots and its performers live.
-import unicode
+import ./names
 
-// `name` is as it was written. Compare places by `key`, which ignores case.
+// `name` is as it was written. Compare places by `key`, which ignores how it was typed.
 pub data Place { name: Text, key: Text }
 
-pub fn Place.named(name: Str) -> Place { Place { name, key: unicode.name_key(name) } }
+pub fn Place.named(name: Str) -> Place { Place { name, key: names.key(name) } }

@@ -2,6 +2,7 @@
 import time
 import unicode
 import ./lines { Line, Mistake }
+import ./names
 import ./pages { Eighths }
 import ./places { Place }
 import ./rules { Rules }
@@ -137,7 +138,7 @@ fn cut_at_of(text: Str) -> (Str, Str?) {
 
 // Every spelling of a number gives the same text, in capitals, so that it can be compared and
 // shown.
-fn scene_number(written: Str) -> Text { unicode.nfc(unicode.upper(unicode.name_key(written))) }
+fn scene_number(written: Str) -> Text { unicode.nfc(unicode.upper(names.key(written))) }
 
 fn parse_length(line: Line, text: Str) -> Eighths {
   pages.parse(text) else fail line.mistake("\"{text}\" isn't a length such as 2, 3/8 or 2 3/8")
