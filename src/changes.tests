@@ -86,3 +86,11 @@ test "a performer in one part of a scene is told if the whole scene gets longer"
     monday + "scene|1|1 of 3|1; day; scene|1|2 of 3",
   ) == "Must be told: 1 Ann"
 }
+
+test "nobody is told that the same pages of a scene are cut into other parts on the same day" {
+  whole = monday + "scene|7|2|1,2"
+  expect told(whole, monday + "scene|7|2 of 2|1,2") == nobody
+  expect told(whole, monday + "scene|7|1 of 2|1,2; scene|7|1 of 2|1") == "Must be told: 2 Bo"
+  expect told(monday + "scene|7|2|1", monday + "scene|7|2 of 2|1; day; scene|7|0 of 2|2")
+    == "Must be told: 2 Bo"
+}
