@@ -22,6 +22,17 @@ pub spec fn scenes_on(plan: Schedule, cast_number: Int, day: Int) -> [Call] {
     .map(scene => Call { number: scene.number, length: scene.length, part_of: scene.part_of })
 }
 
+// How much the calls ask for of the scene that has this number and this whole length, however many
+// parts it's in. It's none if they don't include that scene.
+pub spec fn pages_of(calls: [Call], scene: (Text, Int)) -> Int? {
+  if not calls.any(call => is_for(call, scene)) { return none }
+  calls.sum(call => if is_for(call, scene) { call.length } else { 0 })
+}
+
+spec fn is_for(call: Call, scene: (Text, Int)) -> Bool {
+  call.number == scene.0 and (call.part_of else call.length) == scene.1
+}
+
 pub spec fn is_changed(
   old_plan: Schedule,
   before: Booking,
@@ -31,11 +42,10 @@ pub spec fn is_changed(
 ) -> Bool {
   if booked_as(old_plan, before, day) != booked_as(new_plan, after, day) { return true }
   if booked_as(old_plan, before, day) != :work { return false }
-  place_on(old_plan, day) != place_on(new_plan, day)
-    or not is_permutation(
-      scenes_on(old_plan, before.performer.number, day),
-      scenes_on(new_plan, after.performer.number, day),
-    )
+  place_on(old_plan, day) != place_on(new_plan, day) or any scene: (Text, Int) {
+    pages_of(scenes_on(old_plan, before.performer.number, day), scene)
+      != pages_of(scenes_on(new_plan, after.performer.number, day), scene)
+  }
 }
 
 pub spec fn must_be_told(

@@ -238,6 +238,7 @@ type Edit =
   | recast(Offset, model.Cast)
   | resize(Offset, model.Small)
   | renumber(Offset, Offset)
+  | cut_in_two(Offset, model.Small, model.Cast)
 
 fn edited(shoot: Shoot, change: Edit) -> Shoot {
   var revised = copy shoot
@@ -262,6 +263,11 @@ fn edited(shoot: Shoot, change: Edit) -> Shoot {
     :recast(day, cast) => edit_first(edit revised, day, strip => Strip { ..strip, cast })
     :resize(day, to) => edit_first(edit revised, day, strip => Strip { ..strip, size: to })
     :renumber(day, scene) => edit_first(edit revised, day, strip => Strip { ..strip, scene })
+    :cut_in_two(day, most, cast) => edit_scenes(edit revised, day, strips => {
+      first = strips[0]
+      cut = min(most, first.size)
+      [Strip { ..first, size: first.size - cut }, Strip { ..first, size: cut, cast }] + strips[1..]
+    })
   }
 
   revised
@@ -284,7 +290,7 @@ fn edit_first(edit shoot: Shoot, day: Offset, change: fn(Strip) -> Strip) {
 
 fn random_edit(edit rng: random.Rng) -> Edit {
   at = rng.below(21)
-  match rng.below(9) {
+  match rng.below(10) {
     0 => :replace(at, model.random_step(edit rng))
     1 => :insert(at, model.random_step(edit rng))
     2 => :delay(rng.below(4))
@@ -293,6 +299,7 @@ fn random_edit(edit rng: random.Rng) -> Edit {
     5 => :move_scene(at, rng.below(21))
     6 => :recast(at, model.Cast.all[rng.below(4)])
     7 => :resize(at, rng.below(4))
+    8 => :cut_in_two(at, rng.below(4), model.Cast.all[rng.below(4)])
     else => :renumber(at, rng.below(21))
   }
 }

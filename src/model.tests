@@ -187,8 +187,16 @@ fn Shoot.calls(self, who: Int, day: Int) -> List<Text> {
 
 // Someone has to be told about a date if this differs.
 pub fn Shoot.notice(self, terms: Terms, who: Int, day: Int) -> Text {
-  if @works(who, day) { return "{@calls(who, day).sorted()} in {@town(day).name}" }
-  @booking(terms, who, day) else ""
+  if not @works(who, day) { return @booking(terms, who, day) else "" }
+  var text = "in {@town(day).name}"
+  for scene in 0..=20 {
+    own = @strips(who, day).filter(strip => strip.scene == scene)
+    if own.is_empty() { continue }
+    whole = @all_strips().filter(strip => strip.scene == scene).sum(strip => strip.eighths())
+    text.add(", {own.sum(strip => strip.eighths())} of {whole} in {scene}")
+  }
+
+  text
 }
 
 // Returns what they're then told about it.
