@@ -46,4 +46,5 @@ SPEC.md is a brief, so these were decided without the owner. The first three aff
 - A cast number that isn't in the rules, or a scene that's repeated without parts, is refused. Only
   the first mistake found in the files is reported.
 - Both schedules are read with the same rules, and compared by date. The order of scenes within a
-  day, their descriptions and who else is in them aren't changes.
+  day, their descriptions and who else is in them aren't changes. Nor is cutting the same pages of a
+  scene into other parts on the same day.

@@ -1,7 +1,7 @@
 // Compares two schedules by date, to find who must be told about a reshuffle.
 import printf
 import ./booking { Booking, Status }
-import ./changes_spec { is_changed, must_be_told, scenes_on }
+import ./changes_spec { is_changed, must_be_told, pages_of, scenes_on }
 import ./pages { Eighths }
 import ./schedule { Day, Scene, Schedule }
 
@@ -9,7 +9,10 @@ import ./schedule { Day, Scene, Schedule }
 data Diary { plan: read Schedule, booked: read Booking }
 
 // All that a performer needs to know about one date.
-type Duty = free | hold | travel | work(place_key: Text, scenes: List<Call>)
+type Duty = free | hold | travel | work(place_key: Text, scenes: Map<SceneKey, Eighths>)
+
+// A scene's number and its whole length.
+pub type SceneKey = (Text, Int)
 
 // What they have to learn for a scene. Who else is in it doesn't concern them.
 pub data Call { number: Text, length: Eighths, part_of: Eighths? }
@@ -42,39 +45,29 @@ fn Diary.duty(self, day: Int) -> Duty {
     :outside | :rest | :released => :free
     :hold => :hold
     :travel => :travel
-    :work => :work(@day(day).place.key, in_order(@calls(day)))
+    :work => :work(@day(day).place.key, pages_by_scene(@calls(day)))
   }
 }
 
-// The order of scenes within a day is a matter for the call sheet, so they're sorted to be
-// compared.
-fn in_order(take calls: List<Call>) -> List<Call> {
-  claim is_permutation(result, old calls)
-  claim result.sorted((one, other) => one.sort_key() < other.sort_key())
+// Adds up the parts of each scene. Their order within a day, and where they're cut, are matters for
+// the call sheet.
+fn pages_by_scene(calls: [Call]) -> Map<SceneKey, Eighths> {
+  claim every scene: SceneKey { result.get(scene) == pages_of(calls, scene) }
 
-  calls.sort_by(call => call.sort_key())
-  calls
+  var totals = Map<SceneKey, Eighths>()
+  for at, call in calls {
+    invariant every scene: SceneKey { totals.get(scene) == pages_of(calls[..at], scene) }
+
+    totals.get_or_insert((call.number, call.part_of else call.length), 0) += call.length
+  }
+
+  totals
 }
-
-// Only equal calls tie.
-fn Call.sort_key(self) -> (Str, Int, Int) { (@number, @length, @part_of else -1) }
 
 fn differs(before: Diary, after: Diary, day: Int) -> Bool {
   claim result == is_changed(before.plan, before.booked, after.plan, after.booked, day)
 
-  was = before.duty(day)
-  now = after.duty(day)
-  if was is :work(_, old_calls) and now is :work(_, new_calls) {
-    proof has_one_order(old_calls, new_calls)
-  }
-
-  was != now
-}
-
-proof fn has_one_order(calls: [Call], others: [Call]) {
-  require calls.sorted((one, other) => one.sort_key() < other.sort_key())
-  require others.sorted((one, other) => one.sort_key() < other.sort_key())
-  claim is_permutation(calls, others) == (calls == others)
+  before.duty(day) != after.duty(day)
 }
 
 // Returns the dates on which the performer's duty differs, in order.

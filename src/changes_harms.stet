@@ -2,7 +2,8 @@
 // alone, and don't restate what counts as a change.
 import ./booking { Booking, Status, book }
 import ./booking_spec { counts_toward_gap, earns_release, follows_rules, has_scene, is_gap }
-import ./changes_spec { is_changed, must_be_told, scenes_on }
+import ./changes { Call, SceneKey }
+import ./changes_spec { is_changed, must_be_told, pages_of, scenes_on }
 import ./rules { Performer, Policy }
 import ./schedule { Day, Schedule }
 
@@ -35,6 +36,13 @@ pub proof fn hears_of_a_moved_scene(
     == scenes_on(old_plan, performer.number, day).any(call => call.number == scene_number)
   prove plays(new_plan, performer, scene_number, day)
     == scenes_on(new_plan, performer.number, day).any(call => call.number == scene_number)
+
+  spec was = scenes_on(old_plan, performer.number, day)
+  spec now = scenes_on(new_plan, performer.number, day)
+  if (was + now).first_where(call => call.number == scene_number) is some(moved) {
+    spec scene = (moved.number, moved.part_of else moved.length)
+    prove pages_of(was, scene) != pages_of(now, scene)
+  }
 }
 
 // The two schedules have the same shoot days, days off and moves.
@@ -83,6 +91,22 @@ pub proof fn is_left_in_peace(
   } by {
     is_booked_alike(old_plan, new_plan, performer, policy, at)
   }
+
+  prove every day: Int, scene: SceneKey {
+    pages_of(scenes_on(old_plan, performer.number, day), scene)
+      == pages_of(scenes_on(new_plan, performer.number, day), scene)
+  } by {
+    ignores_order(
+      scenes_on(old_plan, performer.number, day),
+      scenes_on(new_plan, performer.number, day),
+      scene,
+    )
+  }
+}
+
+proof fn ignores_order(calls: [Call], others: [Call], scene: SceneKey) {
+  require is_permutation(calls, others)
+  claim pages_of(calls, scene) == pages_of(others, scene)
 }
 
 // The calendar and a performer's own work days decide all of their other days.

@@ -1,7 +1,7 @@
 // What counts as a change to a performer's days. It's written from the rules, and calls none of the
 // code that finds the changes.
 import ./booking { Booking, Status }
-import ./changes { Call }
+import ./changes { Call, SceneKey }
 import ./schedule { Schedule }
 
 // Any date that isn't a work, hold or travel day is the performer's own, and gives none.
@@ -22,14 +22,13 @@ pub spec fn scenes_on(plan: Schedule, cast_number: Int, day: Int) -> [Call] {
     .map(scene => Call { number: scene.number, length: scene.length, part_of: scene.part_of })
 }
 
-// How much the calls ask for of the scene that has this number and this whole length, however many
-// parts it's in. It's none if they don't include that scene.
-pub spec fn pages_of(calls: [Call], scene: (Text, Int)) -> Int? {
+// How much of a scene the calls ask for, in any number of parts, or none if it isn't among them.
+pub spec fn pages_of(calls: [Call], scene: SceneKey) -> Int? {
   if not calls.any(call => is_for(call, scene)) { return none }
   calls.sum(call => if is_for(call, scene) { call.length } else { 0 })
 }
 
-spec fn is_for(call: Call, scene: (Text, Int)) -> Bool {
+spec fn is_for(call: Call, scene: SceneKey) -> Bool {
   call.number == scene.0 and (call.part_of else call.length) == scene.1
 }
 
@@ -42,7 +41,7 @@ pub spec fn is_changed(
 ) -> Bool {
   if booked_as(old_plan, before, day) != booked_as(new_plan, after, day) { return true }
   if booked_as(old_plan, before, day) != :work { return false }
-  place_on(old_plan, day) != place_on(new_plan, day) or any scene: (Text, Int) {
+  place_on(old_plan, day) != place_on(new_plan, day) or any scene: SceneKey {
     pages_of(scenes_on(old_plan, before.performer.number, day), scene)
       != pages_of(scenes_on(new_plan, after.performer.number, day), scene)
   }
