@@ -73,6 +73,7 @@ pub proof fn is_paid_or_free(
   claim every at in previous + 1..next { days[at].kind == :off or statuses[at] is :hold | :travel }
     or statuses[previous + 1..next].count(status => status == :released) >= policy.minimum_gap
 
+  // A release leaves every day free but the journeys, and those days alone meet the minimum.
   if earns_release(days, previous, next, performer, policy) {
     spec start = if is_home(days[previous], performer) { previous + 1 } else { previous + 2 }
     spec end = if is_home(days[next], performer) { next } else { next - 1 }
