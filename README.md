@@ -24,7 +24,8 @@ during a hold, and ! a clash. The second begins `Must be told: 1 Mara, 2 Tomas, 
 each one's changed dates and totals, and the clashes before and after.
 
 It exits with 0 if there's no clash, 1 if there is one (in the revised schedule, if that's given),
-2 for bad input, whose file and line it names, and 3 if output was lost.
+2 for bad input, whose file and line it names, and 3 if output was lost. A pipe that closes early,
+as with `| head`, ends it quietly with 141.
 
 ## The files
 Both are UTF-8 text, with `|` between fields. Blank lines and lines that start with `#` are ignored.
@@ -52,19 +53,21 @@ optional.
 
 ## Holds and travel
 - Between two work days, a performer is released if the gap meets the minimum, and held otherwise.
+  Someone who's kept is always held.
 - Someone who works away from home travels the day before they start or are picked up, and the day
   after they finish or are dropped. Those days don't count toward the gap.
 - Someone on hold whose next scene is in another place travels on the company's last move before it.
-- Work, hold and travel days are paid, and each of them can clash.
+- Work, hold and travel days are paid, and each of them can clash. An unpaid day off can't.
 
 ## What's proved, and what's tested
-These are proved for every schedule and cast, once the files have been read.
+These are proved for every schedule and cast, once the files have been read. Most are about what the
+program works out. That the right letters, names and numbers are then printed is only tested.
 
 **Work and holds**
 - Everyone in the cast is booked, and works on exactly the days that have their scenes.
 - Every other day is held, released, traveled or left blank as "Holds and travel" says.
-- Nobody loses pay for a shoot or move day between scenes unless they're released for at least the
-  minimum number of days.
+- Every shoot or move day between your scenes is a hold or travel day, unless you're released for at
+  least the minimum number of days.
 
 **Travel**
 - Nobody has to be in two places, at work or at home, without a travel day between.
@@ -80,25 +83,26 @@ These are proved for every schedule and cast, once the files have been read.
 
 **Clashes**
 - The clashes found are exactly the cast's work, hold and travel days on unavailable dates, and a
-  line is printed for each. What that line says, and that there are no others, is only tested.
-- Once a report is made, it's printed in full, and the exit code is 1 if there's a clash and 0 if
-  there isn't. The only other outcome is 3. That it's 3 only if output was lost is only tested.
+  line is printed for each.
+- Once a report is made, an exit code of 0 or 1 means that it was printed in full. It's 1 if there's
+  a clash (in the revised schedule, if that's given), and 0 if there isn't.
 
 **Who must be told**
 - Those found are exactly the performers with a changed date, and their dates are exactly those that
-  changed. A date has changed if its work, hold or travel differs, or a work day's place, scenes or
-  pages.
+  changed. A date has changed if it becomes or stops being a work, hold or travel day. So has a work
+  day with another place, other scenes, or other pages of a scene, be they yours or the whole
+  scene's.
 - So a date that gains or loses one of your scenes is always found. If the calendar and your own
   scenes stay as they were, none is, whatever happens to other scenes or to the order within a day.
-- A notice is printed for each of those found. The names and dates that are written in it, and in
-  the `Must be told` line, are only tested.
 
 **Only tested**
 - Reading the files: which file is which, and how their text becomes dates, lengths, places, scene
   numbers, casts and rules. That a sound file is accepted is only tested too.
-- The chart's letters and its `!`, each performer's start, finish and counts of days, and the wording
-  and layout of all that's printed, page lengths included.
+- What the reports say: the chart, each performer's start, finish, pages and counts of days (`Paid`
+  too), who's named as `Must be told`, each notice's dates and each clash's wording.
+- That no other clashes are printed, and that the exit code is 3 only if output was lost.
 
-The tests use examples, damaged input and a schedule of 100,000 scenes. They also compare the reports
-with a separate plain model, on generated schedules for two performers. Those have several scenes a
-day and split scenes, and are reshuffled by moving, recasting, resizing and reordering them.
+The tests use examples, damaged input and a schedule of 100,000 scenes. They also compare the
+reports with a separate plain model, on generated schedules for two performers. Those have several
+scenes a day and split scenes, and are reshuffled by moving, recasting, resizing, cutting and
+reordering them.
