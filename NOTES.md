@@ -10,10 +10,20 @@ SPEC.md is a brief, so these were decided without the owner. The first three aff
   anyone who starts, finishes or is released away from home. A move takes a whole day.
 - **Is a day off during a hold paid?** Only if the rules file says so.
 - **Is a hold on an unavailable date a clash?** Yes, since a held performer can be called in. So is
-  travel.
+  travel. An unpaid day off during a hold isn't, even for someone who's held away from home.
 - **What must a performer be told?** Any date on which their work, hold or travel differs, including
   where they work, in which scenes and for how many pages. Someone in one part of a split scene is
   also told if the whole scene's length changes, even though their own part is as it was.
+- **Must they be told of a release that changes no paid day?** Taken to be no. If the days off
+  between someone's scenes become enough shoot days, `SW / / WF` becomes `SWD . . PWF`, and they
+  aren't told of the drop and pickup. Nor are they told of the reverse.
+- **Is a travel day to another place a change?** Taken to be no. The notice lists the work day that's
+  now elsewhere, but not a travel day that keeps its date.
+- **Should a likely slip be refused?** These are read as written, with no warning:
+  - `unavailable | 2 | 2027-03-10 | 2027-03-12` is one date and a reason, so a clash on the 11th or
+    12th isn't reported. A range needs `..`.
+  - A home of `Lisboa` isn't `Lisbon`, so it brings paid travel days.
+  - Scenes `7` and `07`, or `7A` and `7 A`, are two scenes.
 - **What are the file formats?** None was given. README.md has the ones chosen.
 
 ## Rules that must always hold
