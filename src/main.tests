@@ -450,3 +450,45 @@ test "a soft line break can't hide an unavailable date or a day off" with scenar
     expect run_command("rules soft") == refused("soft:2: {advice}")
   })
 }
+
+const tomas = "base | London\nminimum gap | 4 | calendar days\ncast | 2 | Tomas\n"
+
+test "a date in a reason is refused, and other words aren't" with scenarios {
+  with_files(() => {
+    write_file("thursday", "day | 2027-03-11\nscene | 1 | 2 | 2\n")
+    advice = "a reason can't have a date in it: write a range as in 2027-03-10..2027-03-12"
+    write_file("slip", tomas + "unavailable | 2 | 2027-03-10 | 2027-03-12\n")
+    expect run_command("slip thursday") == refused("slip:4: {advice}")
+    write_file(
+      "maybe",
+      tomas + "unavailable | 2 | 2027-03-08..2027-03-10 | tour, maybe until 2027-03-12\n",
+    )
+    expect run_command("maybe thursday") == refused("maybe:4: {advice}")
+
+    write_file(
+      "words",
+      tomas + "unavailable | 2 | 2027-03-10..2027-03-12 | 2027 tour, back 13 March\n",
+    )
+    expect run_command("words thursday") == CommandResult {
+      exit_code: 1,
+      stdout: """
+        Mar 2027  Thu 11
+        Day       1
+        Pages     2
+        2 Tomas   SWF!
+
+        S start, W work, F finish, H hold, T travel, D drop (released), P pickup
+        / unpaid day off, ! clash with an unavailable date
+
+        Cast     Start       Finish      Work  Hold  Travel  Paid  Pages
+        2 Tomas  2027-03-11  2027-03-11     1     0       0     1      2
+
+        Shoot days: 1. Scenes: 1. Pages: 2.
+
+        Clashes: 1
+          2 Tomas: work on Thu 2027-03-11, but unavailable (2027 tour, back 13 March)
+
+        """,
+    }
+  })
+}
