@@ -1,3 +1,5 @@
+import ./model
+
 const required = "minimum gap | 3 | shoot days\nbase | London\n"
 
 // Returns what's wrong with these rules and a base, after its line number.
@@ -69,4 +71,64 @@ test "keywords ignore case" {
     unavailable | 1 | 2027-03-01
     """
   expect parse(text.upper_ascii()) == parse(text)
+}
+
+// What someone might put before a date or after one.
+table Filler  | text: Str {
+  nothing     | ""
+  space       | " "
+  range       | ".."
+  field       | " | "
+  blank_field | " | | "
+  hyphen      | "-"
+  comma       | ", "
+  word        | " until "
+  reason      | " | tour ("
+  digit       | "1"
+  accent      | "é"
+}
+
+// Types an `unavailable` line that has these dates, each with its filler after it.
+fn check_dates_count(typed: [(model.Offset, Filler)]) {
+  dates = typed.map(((day, filler)) => "{model.date(day)}{filler.text}")
+  text = "{required}cast | 1 | Ann\nunavailable | 1 | {dates.join("")}"
+  ann = parse(text).cast[1] catch mistake {
+    expect mistake.line == 4
+    return
+  }
+
+  for (day, _) in typed {
+    expect ann.absences.any(absence => absence.covers(model.date(day).day_number()))
+  }
+}
+
+test "each date on an unavailable line counts, or the line is refused" {
+  for first in Filler.all {
+    for second in Filler.all {
+      check_dates_count([(1, first), (3, second)])
+      for third in Filler.all {
+        check_dates_count([(1, first), (3, second), (5, third)])
+        check_dates_count([(3, first), (5, second), (1, third)])
+      }
+    }
+  }
+}
+
+fn absent_for(reason: Str) -> Text {
+  "{required}cast | 1 | Ann\nunavailable | 1 | 2027-03-10 | {reason}"
+}
+
+const around: List<Text> = ["", "x", "1", "-", "é", "2027-", "2027-03-1x"]
+
+test "a date anywhere in a reason is refused, even one that isn't real or that already counts" {
+  date = each("2027-03-12", "2027-03-10", "0000-00-00", "9999-99-99")
+  expect parse(absent_for("{each(around)}{date}{each(around)}")) fails Mistake { line: some(4), .. }
+}
+
+test "a reason that's one character away from a date is only words" {
+  date = "2027-03-12"
+  at = each(0..date.size)
+  wrong = each("", "x", "/", ":", "٣", "–", if date[at] == '-' { "0" } else { "-" })
+  reason = "{each("", "back ")}{date[..at]}{wrong}{date[at + 1..]}"
+  expect parse(absent_for(reason)).cast[1].absences.map(absence => absence.reason) == [reason]
 }
