@@ -20,8 +20,6 @@ SPEC.md is a brief, so these were decided without the owner. The first three aff
 - **Is a travel day to another place a change?** Taken to be no. The notice lists the work day that's
   now elsewhere, but not a travel day that keeps its date.
 - **Should a likely slip be refused?** These are read as written, with no warning:
-  - `unavailable | 2 | 2027-03-10 | 2027-03-12` is one date and a reason, so a clash on the 11th or
-    12th isn't reported. A range needs `..`.
   - A home of `Lisboa` isn't `Lisbon`, so it brings paid travel days.
   - Scenes `7` and `07`, or `7A` and `7 A`, are two scenes.
 - **What are the file formats?** None was given. README.md has the ones chosen.
@@ -34,6 +32,8 @@ SPEC.md is a brief, so these were decided without the owner. The first three aff
 4. Page lengths add up in exact eighths, and a scene shot in parts is counted once, by its parts.
 5. Every clash with a date on which I'm unavailable is reported.
 6. If a reshuffle changes any of my days, I'm on the list of who must be told. If it doesn't, I'm not.
+7. A date that I type in the usual form on an `unavailable` line either counts as unavailable or gets
+   the line refused.
 
 ## Other rules that a user would notice
 - Start and Finish in the totals are the first and last work days, and not the travel around them.

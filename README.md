@@ -51,6 +51,10 @@ Each calendar day has one line. Only the first needs its date, so adding a day s
 later date, if it's given, has to be the right one. Notes, descriptions and a scene's cast are
 optional.
 
+An `unavailable` line is refused if its reason has anything like `2027-03-12` in it, even a date that
+isn't real. Dates written in other ways in a reason, such as `back 13 March` or `12/03/2027`, are
+only words, and don't count as unavailable.
+
 ## Holds and travel
 - Between two work days, a performer is released if the gap meets the minimum, and held otherwise.
   Someone who's kept is always held.
@@ -97,7 +101,8 @@ program works out. That the right letters, names and numbers are then printed is
 
 **Only tested**
 - Reading the files: which file is which, and how their text becomes dates, lengths, places, scene
-  numbers, casts and rules. That a sound file is accepted is only tested too.
+  numbers, casts and rules. That a sound file is accepted, and that a date in a reason is refused,
+  are only tested too.
 - What the reports say: the chart, each performer's start, finish, pages and counts of days (`Paid`
   too), who's named as `Must be told`, each notice's dates and each clash's wording.
 - That no other clashes are printed, and that the exit code is 3 only if output was lost.
