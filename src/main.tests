@@ -78,7 +78,7 @@ test "bad input is named, and nothing else is printed" with scenarios {
   })
 }
 
-test "work, hold and travel on an unavailable date all clash, but a free day doesn't"
+test "work, hold, travel and a day off away from home all clash, but a free day doesn't"
     with scenarios {
   with_files(() => {
     write_file(
@@ -93,11 +93,12 @@ test "work, hold and travel on an unavailable date all clash, but a free day doe
     )
     run = run_command("busy plan")
     expect run.exit_code == 1
-    expect run.stdout.contains("2 Bo      SW      H!      T!      /\n")
+    expect run.stdout.contains("2 Bo      SW      H!      T!      /!\n")
     expect run.stdout.ends_with("""
-      Clashes: 4
+      Clashes: 5
         2 Bo: hold on Fri 2027-04-30, but unavailable (wedding)
         2 Bo: travel on Sat 2027-05-01, but unavailable (wedding)
+        2 Bo: day off in Rome on Sun 2027-05-02, but unavailable (wedding)
         2 Bo: work on Mon 2027-05-03, but unavailable (wedding; dentist)
         2 Bo: travel on Tue 2027-05-04, but unavailable
 
@@ -490,5 +491,190 @@ test "a date in a reason is refused, and other words aren't" with scenarios {
 
         """,
     }
+  })
+}
+
+const wedding = "unavailable | 2 | 2027-03-06 | wedding\n"
+
+test "an unpaid day off on location clashes, and stays unpaid" with scenarios {
+  with_files(() => {
+    write_file("busy", tomas + wedding)
+    write_file(
+      "lisbon",
+      "move | 2027-03-04 | Lisbon\nday\nscene | 1 | 2 | 2\noff\noff\nday\nscene | 2 | 1 | 2\n",
+    )
+    expect run_command("busy lisbon") == CommandResult {
+      exit_code: 1,
+      stdout: """
+        Mar 2027  Thu 04  Fri 05  Sat 06  Sun 07
+        Day       move    1       off     off
+        Pages             2
+        2 Tomas   T       SW      /!      /
+        Move to Lisbon on 2027-03-04.
+
+        Mar 2027  Mon 08  Tue 09
+        Day       2       off
+        Pages     1
+        2 Tomas   WF      T
+
+        S start, W work, F finish, H hold, T travel, D drop (released), P pickup
+        / unpaid day off, ! clash with an unavailable date
+
+        Cast     Start       Finish      Work  Hold  Travel  Paid  Pages
+        2 Tomas  2027-03-05  2027-03-08     2     0       2     4      3
+
+        Shoot days: 2. Scenes: 2. Pages: 3.
+
+        Clashes: 1
+          2 Tomas: day off in Lisbon on Sat 2027-03-06, but unavailable (wedding)
+
+        """,
+    }
+  })
+}
+
+test "a day off is spent where the performer is, and not where the company is" with scenarios {
+  with_files(() => {
+    var busy = """
+      base | London
+      minimum gap | 2 | calendar days
+      cast | 1 | Mara
+      keep | 1
+      cast | 2 | Tomas
+      cast | 3 | Ines | Lisbon
+      keep | 3
+
+      """
+    for number in 1..=3 {
+      for day in [2, 4, 6] { busy.add("unavailable | {number} | 2027-03-0{day}\n") }
+    }
+
+    write_file("busy", busy)
+    write_file(
+      "tour",
+      """
+        day | 2027-03-01
+        scene | 1 | 1 | 1, 2, 3
+        off
+        move |  | Rome
+        off
+        move |  | Lisbon
+        off
+        day
+        scene | 2 | 1 | 1, 2, 3
+        """,
+    )
+    expect run_command("busy tour") == CommandResult {
+      exit_code: 1,
+      stdout: """
+        Feb 2027  Sun 28
+        Day       off
+        Pages
+        3 Ines    T
+
+        Mar 2027  Mon 01  Tue 02  Wed 03  Thu 04  Fri 05  Sat 06  Sun 07
+        Day       1       off     move    off     move    off     2
+        Pages     1                                               1
+        1 Mara    SW      /       H       /       T       /!      WF
+        2 Tomas   SWD                                     T!      PWF
+        3 Ines    SW      /!      H       /!      T       /       WF
+        Move to Rome on 2027-03-03.
+        Move to Lisbon on 2027-03-05.
+
+        Mar 2027  Mon 08
+        Day       off
+        Pages
+        1 Mara    T
+        2 Tomas   T
+
+        S start, W work, F finish, H hold, T travel, D drop (released), P pickup
+        / unpaid day off, ! clash with an unavailable date
+
+        Cast     Start       Finish      Work  Hold  Travel  Paid  Pages
+        1 Mara   2027-03-01  2027-03-07     2     1       2     5      2
+        2 Tomas  2027-03-01  2027-03-07     2     0       2     4      2
+        3 Ines   2027-03-01  2027-03-07     2     1       2     5      2
+
+        Shoot days: 2. Scenes: 2. Pages: 2.
+
+        Clashes: 4
+          1 Mara: day off in Lisbon on Sat 2027-03-06, but unavailable
+          2 Tomas: travel on Sat 2027-03-06, but unavailable
+          3 Ines: day off in London on Tue 2027-03-02, but unavailable
+          3 Ines: day off in London on Thu 2027-03-04, but unavailable
+
+        """,
+    }
+  })
+}
+
+test "a reshuffle can't cure a clash by leaving someone on location" with scenarios {
+  with_files(() => {
+    write_file("busy", tomas + wedding)
+    start = "move | 2027-03-03 | Lisbon\nday\nscene | 1 | 2 | 2\n"
+    (his, other) = ("day\nscene | 2 | 1 | 2\n", "day\nscene | 3 | 1 | \n")
+    write_file("first", "{start}{his}off\noff\n{other}")
+    write_file("second", "{start}{other}off\noff\n{his}")
+    expect run_command("busy first second") == CommandResult {
+      exit_code: 1,
+      stdout: """
+        Must be told: 2 Tomas
+
+        2 Tomas
+          Fri 2027-03-05  work in Lisbon on sc. 2 (1) -> hold
+          Sat 2027-03-06  travel -> free
+          Mon 2027-03-08  free -> work in Lisbon on sc. 2 (1)
+          Tue 2027-03-09  free -> travel
+          Days: work 2, hold 0 -> 1, travel 2, paid 4 -> 5
+
+        Clashes before: 1
+          2 Tomas: travel on Sat 2027-03-06, but unavailable (wedding)
+
+        Clashes now: 1
+          2 Tomas: day off in Lisbon on Sat 2027-03-06, but unavailable (wedding)
+
+        """,
+    }
+  })
+}
+
+test "a day off's place is compared like any other, and spelled as for its work day"
+    with scenarios {
+  with_files(() => {
+    write_file(
+      "busy",
+      """
+        base | Oslo
+        minimum gap | 9 | shoot days
+        cast | 1 | Ann
+        cast | 2 | Bo | izmir
+        unavailable | 1 | 2027-03-03
+        unavailable | 1 | 2027-03-06
+        unavailable | 2 | 2027-03-03
+        unavailable | 2 | 2027-03-06
+        """,
+    )
+
+    // The company goes to Oslo and back without them.
+    write_file(
+      "there",
+      """
+        move | 2027-03-01 | İzmir
+        day
+        scene | 1 | 1 | 1, 2
+        off
+        move | | Oslo
+        move | | İZMİR
+        off
+        day
+        scene | 2 | 1 | 1, 2
+        """,
+    )
+    expect run_command("busy there").stdout.ends_with("""
+      Clashes: 2
+        1 Ann: day off in İzmir on Wed 2027-03-03, but unavailable
+        1 Ann: day off in İzmir on Sat 2027-03-06, but unavailable
+
+      """)
   })
 }
