@@ -78,3 +78,12 @@ pub spec fn due_outside(days: [Day], neighbor: Int, performer: Performer) -> Sta
     and not is_home(days[neighbor], performer)
   if is_work_away { :travel } else { :outside }
 }
+
+// Someone on hold stays where they last worked until their travel day, and after it is where they
+// next work. This is the position of that work day.
+pub spec fn stay_on(statuses: [Status], at: Int) -> Int? {
+  if not 0 <= at <= statuses.size { return none }
+  previous = try statuses[..at].find_last_where(status => status == :work)
+  if every since in previous + 1..at { statuses[since] != :travel } { return previous }
+  at + try statuses[at..].find(:work)
+}

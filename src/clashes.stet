@@ -1,11 +1,20 @@
 // Finds the days on which a performer is booked but has said that they're unavailable.
 import printf
 import ./booking { Booking }
+import ./booking_spec { is_home, stay_on }
 import ./schedule { Schedule }
 
-// The performer is needed on this day, but has said that they're unavailable.
+// This is an unpaid day off during a hold, and the performer spends it away from home.
+pub spec fn is_kept_away(plan: Schedule, booked: Booking, at: Int) -> Bool {
+  booked.statuses.get(at) == :rest
+    and stay_on(booked.statuses, at) is some(worked)
+    and plan.days.get(worked) is some(day)
+    and not is_home(day, booked.performer)
+}
+
+// The performer is needed or kept away on this day, but has said that they're unavailable.
 pub spec fn is_needed_but_absent(plan: Schedule, booked: Booking, at: Int) -> Bool {
-  booked.statuses.get(at) is some(:work | :hold | :travel)
+  (booked.statuses.get(at) is some(:work | :hold | :travel) or is_kept_away(plan, booked, at))
     and any absence in booked.performer.absences {
       absence.first_day <= plan.first_day + at <= absence.last_day
     }

@@ -147,7 +147,7 @@ fn expected_clashes(terms: Terms, shoot: Shoot) -> List<Text> {
   var found = List<Text>()
   for who, name in model.names {
     for day in 0..shoot.end() {
-      if terms.is_unavailable(who, day) and shoot.booking(terms, who, day) is some(what) {
+      if shoot.clash(terms, who, day) is some(what) {
         when = zone.format("%a %Y-%m-%d", model.date(day).start_of_day())
         found.push("  {name}: {what} on {when}, but unavailable")
       }
@@ -195,7 +195,7 @@ fn check_chart(terms: Terms, shoot: ShortShoot) {
   for who, name in model.names {
     expect rows.has(expected_totals(terms, shoot, who))
     for day in 0..shoot.end() {
-      clashes_here = terms.is_unavailable(who, day) and shoot.booking(terms, who, day) is not none
+      clashes_here = shoot.clash(terms, who, day) is not none
       expect printed_cell(report.text, name, day)
         == shoot.code(terms, who, day) + if clashes_here { "!" } else { "" }
     }
@@ -225,6 +225,19 @@ test "long, sparse schedules match a plain model" {
   for _ in 0..1000 {
     check_chart(model.random_terms(edit rng), model.random_shoot(edit rng))
   }
+}
+
+// Generated schedules seldom have an unavailable date on a day off between two moves.
+test "every short hold, with days off and moves in any order, matches a plain model" {
+  steps: List<Step> = [:off, :move(:london), :move(:rome), :move(:oslo)]
+  work: Step = :shoot([Strip { scene: 1, size: 1, cast: :both }])
+  hold = List.filled_by(4, _ => steps[each(0..steps.size)])
+
+  // Both are unavailable for all four days. Ann is always held, and Bo is released if he can be.
+  ann = model.Actor { home: each(model.Town.all), is_kept: true, away_from: 3, away_for: 3 }
+  bo = model.Actor { ..ann, is_kept: false }
+  terms = Terms { extra_gap: 2, in_shoot_days: false, pays_days_off: false, ann, bo }
+  check_chart(terms, Shoot { delay: 0, steps: [work] + hold + [work] })
 }
 
 // Two unrelated schedules would change things for everyone, so one is a small edit of the other.

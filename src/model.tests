@@ -37,7 +37,7 @@ fn Terms.actor(self, who: Int) -> Actor {
   if who == 0 { @ann } else { @bo }
 }
 
-pub fn Terms.is_unavailable(self, who: Int, day: Int) -> Bool {
+fn Terms.is_unavailable(self, who: Int, day: Int) -> Bool {
   0 <= day - @actor(who).away_from <= @actor(who).away_for
 }
 
@@ -179,6 +179,28 @@ pub fn Shoot.booking(self, terms: Terms, who: Int, day: Int) -> Text? {
     "T" => "travel"
     else => "work"
   }
+}
+
+// Follows a performer who sets out from home, and changes town only on their travel days. Each
+// journey is to where they next work, or else home.
+fn Shoot.whereabouts(self, terms: Terms, who: Int, day: Int) -> Town {
+  var town = terms.actor(who).home
+  for passed in 0..day {
+    if @code(terms, who, passed) != "T" { continue }
+    var arrival = passed + 1
+    while @code(terms, who, arrival) is "H" | "/" { arrival += 1 }
+    town = if @works(who, arrival) { @town(arrival) } else { terms.actor(who).home }
+  }
+
+  town
+}
+
+// Returns what clashes with this date, if the performer is unavailable and anything does.
+pub fn Shoot.clash(self, terms: Terms, who: Int, day: Int) -> Text? {
+  if not terms.is_unavailable(who, day) { return none }
+  if @booking(terms, who, day) is some(what) { return what }
+  town = @whereabouts(terms, who, day)
+  if town == terms.actor(who).home { none } else { "day off in {town.name}" }
 }
 
 fn Shoot.calls(self, who: Int, day: Int) -> List<Text> {
