@@ -10,7 +10,7 @@ SPEC.md is a brief, so these were decided without the owner. The first three aff
   anyone who starts, finishes or is released away from home. A move takes a whole day.
 - **Is a day off during a hold paid?** Only if the rules file says so.
 - **Is a hold on an unavailable date a clash?** Yes, since a held performer can be called in. So is
-  travel. An unpaid day off during a hold isn't, even for someone who's held away from home.
+  travel.
 - **What must a performer be told?** Any date on which their work, hold or travel differs, including
   where they work, in which scenes and for how many pages. Someone in one part of a split scene is
   also told if the whole scene's length changes, even though their own part is as it was.
@@ -30,7 +30,8 @@ SPEC.md is a brief, so these were decided without the owner. The first three aff
    for every day of it on which the company isn't off.
 3. I'm never expected in another place without a day to travel there.
 4. Page lengths add up in exact eighths, and a scene shot in parts is counted once, by its parts.
-5. Every clash with a date on which I'm unavailable is reported.
+5. On a date when I'm unavailable, a clash is reported if I'm working, held on pay, traveling or kept
+   away from home, and otherwise none is.
 6. If a reshuffle changes any of my days, I'm on the list of who must be told. If it doesn't, I'm not.
 7. A date that I type in the usual form on an `unavailable` line either counts as unavailable or gets
    the line refused.
@@ -42,6 +43,9 @@ SPEC.md is a brief, so these were decided without the owner. The first three aff
 - A shoot day with no scenes is still a shoot day. A move day is neither a shoot day nor a day off,
   so it's a paid hold for anyone held who doesn't travel.
 - A travel day is paid even when it falls on a day off.
+- A clash on a day off names the performer's place, spelled as for the work day that it's taken from.
+  With no travel day in the hold, that's the day they last worked.
+- A notice calls an unpaid day off `free`, even if it's away from home and clashes.
 - A move within a shoot day isn't a `move`. A move to where the company already is gets refused.
 - Places, keywords (including the `of` in a length) and scene numbers ignore case. Places and scene
   numbers also ignore invisible marks, the kind and number of spaces between words, and whether an

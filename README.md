@@ -61,7 +61,10 @@ only words, and don't count as unavailable.
 - Someone who works away from home travels the day before they start or are picked up, and the day
   after they finish or are dropped. Those days don't count toward the gap.
 - Someone on hold whose next scene is in another place travels on the company's last move before it.
-- Work, hold and travel days are paid, and each of them can clash. An unpaid day off can't.
+- Work, hold and travel days are paid, and each of them can clash.
+- An unpaid day off during a hold clashes only if it's spent away from home. The chart shows `/!`,
+  and the day stays unpaid. Someone on hold stays where they last worked until their travel day, and
+  after it is where they next work, wherever the company is. A released day never clashes.
 
 ## What's proved, and what's tested
 These are proved for every schedule and cast, once the files have been read. Most are about what the
@@ -86,8 +89,8 @@ program works out. That the right letters, names and numbers are then printed is
   without passing them.
 
 **Clashes**
-- The clashes found are exactly the cast's work, hold and travel days on unavailable dates, and a
-  line is printed for each.
+- The clashes found are exactly the cast's work, hold and travel days, and their unpaid days off
+  away from home, on unavailable dates. A line is printed for each.
 - Once a report is made, an exit code of 0 or 1 means that it was printed in full. It's 1 if there's
   a clash (in the revised schedule, if that's given), and 0 if there isn't.
 

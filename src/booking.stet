@@ -1,5 +1,7 @@
 // Works out what one performer does on each day of a schedule.
-import ./booking_spec { due_in_gap, due_outside, earns_release, follows_rules, has_scene, is_gap }
+import ./booking_spec {
+  due_in_gap, due_outside, earns_release, follows_rules, has_scene, is_gap, stay_on,
+}
 import ./rules { Performer, Policy, Rules }
 import ./schedule { Day, Schedule }
 import ./schedule_spec
@@ -160,7 +162,7 @@ fn Gap.status(self, days: [Day], at: Size, policy: Policy) -> Status {
   }
 }
 
-fn is_away(day: Day, performer: Performer) -> Bool { day.place.key != performer.home.key }
+pub fn is_away(day: Day, performer: Performer) -> Bool { day.place.key != performer.home.key }
 
 fn meets_minimum(free_days: [Day], policy: Policy) -> Bool {
   length = match policy.gap_unit {
@@ -169,6 +171,19 @@ fn meets_minimum(free_days: [Day], policy: Policy) -> Bool {
   }
 
   length >= policy.minimum_gap
+}
+
+// A performer stays in the place of one work day until the next, or until they travel to it. Given
+// the position of the work day where they begin this day, returns the one where they end it.
+pub fn next_stay(statuses: [Status], at: Size, stay: Int?) -> Int? {
+  proved require at < statuses.size, stay == stay_on(statuses, at)
+  claim result == stay_on(statuses, at + 1)
+
+  match statuses[at] {
+    :work => at
+    :travel => at + try statuses[at..].find(:work)
+    else => stay
+  }
 }
 
 // Returns the letters that a Day Out of Days chart uses for this day, such as SW for "start work".

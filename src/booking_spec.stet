@@ -83,7 +83,7 @@ pub spec fn due_outside(days: [Day], neighbor: Int, performer: Performer) -> Sta
 // next work. This is the position of that work day.
 pub spec fn stay_on(statuses: [Status], at: Int) -> Int? {
   if not 0 <= at <= statuses.size { return none }
-  previous = try statuses[..at].find_last_where(status => status == :work)
-  if every since in previous + 1..at { statuses[since] != :travel } { return previous }
+  previous = statuses[..at].find_last_where(status => status == :work)
+  if every since in (previous else -1) + 1..at { statuses[since] != :travel } { return previous }
   at + try statuses[at..].find(:work)
 }

@@ -20,6 +20,7 @@ pub fn report(plan: Schedule, bookings: [Booking]) -> Text {
 // A week ends on Sunday.
 fn weeks(plan: Schedule, bookings: [Booking]) -> List<Text> {
   titles = day_titles(plan)
+  clashing = bookings.map(booked => Set.of(clashes.find(plan, booked).map(clash => clash.at)))
 
   // The spare day at each end is shown only if someone travels on it.
   last = plan.days.size - 1
@@ -29,7 +30,7 @@ fn weeks(plan: Schedule, bookings: [Booking]) -> List<Text> {
   var charts = List<Text>()
   while start < stop {
     end = min(start + 8 - plan.date(start).weekday(), stop)
-    charts.push(week(plan, bookings, titles, start, end))
+    charts.push(week(plan, bookings, clashing, titles, start, end))
     start = end
   }
 
@@ -51,8 +52,16 @@ fn day_titles(plan: Schedule) -> List<Text> {
   titles
 }
 
-// Leaves out the performers who have nothing that week.
-fn week(plan: Schedule, bookings: [Booking], titles: [Text], start: Size, end: Size) -> Text {
+// Leaves out the performers who have nothing that week. `clashing` has the positions of the days
+// that clash, for each booking.
+fn week(
+  plan: Schedule,
+  bookings: [Booking],
+  clashing: [Set<Size>],
+  titles: [Text],
+  start: Size,
+  end: Size,
+) -> Text {
   month = zone.format("%b %Y", plan.date(start).start_of_day())
   var rows: List<List<Text>> = [
     row(month, start, end, at => zone.format("%a %d", plan.date(at).start_of_day())),
@@ -62,8 +71,8 @@ fn week(plan: Schedule, bookings: [Booking], titles: [Text], start: Size, end: S
     }),
   ]
 
-  for booked in bookings {
-    cells = row(booked.performer.label(), start, end, at => cell(plan, booked, at))
+  for who, booked in bookings {
+    cells = row(booked.performer.label(), start, end, at => cell(booked, clashing[who], at))
     if cells[1..].any(text => not text.is_empty()) { rows.push(cells) }
   }
 
@@ -79,9 +88,9 @@ fn week(plan: Schedule, bookings: [Booking], titles: [Text], start: Size, end: S
   text
 }
 
-fn cell(plan: Schedule, booked: Booking, at: Size) -> Text {
+fn cell(booked: Booking, clashing: Set<Size>, at: Size) -> Text {
   code = booking.code(booked.statuses, at)
-  if clashes.is_clash(plan, booked, at) { "{code}!" } else { code }
+  if clashing.has(at) { "{code}!" } else { code }
 }
 
 fn row(title: Str, start: Size, end: Size, text_at: fn(Size) -> Text) -> List<Text> {

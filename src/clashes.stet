@@ -1,4 +1,5 @@
-// Finds the days on which a performer is booked but has said that they're unavailable.
+// Finds the days on which a performer is booked, or kept away from home, but has said that they're
+// unavailable.
 import printf
 import ./booking { Booking }
 import ./booking_spec { is_home, stay_on }
@@ -26,23 +27,34 @@ pub spec fn has_any(plan: Schedule, bookings: [Booking]) -> Bool {
   }
 }
 
-pub fn is_clash(plan: Schedule, booked: Booking, at: Size) -> Bool {
-  booked.statuses[at].is_booked()
-    and booked.performer.absences.any(absence => absence.covers(plan.first_day + at))
-}
+// `at` is the day's position. If it's a day off, it's spent in the place of the work day at `stay`.
+pub data Clash { at: Size, stay: Int? }
 
-// Returns the positions of the days that clash, in order.
-pub fn find(plan: Schedule, booked: Booking) -> List<Size> {
-  claim every at in result { at < booked.statuses.size }
-  claim every at in 0..booked.statuses.size {
-    result.has(at) == is_needed_but_absent(plan, booked, at)
+// Returns the days that clash, in order.
+pub fn find(plan: Schedule, booked: Booking) -> List<Clash> {
+  claim every clash in result {
+    is_needed_but_absent(plan, booked, clash.at)
+      and clash.stay == stay_on(booked.statuses, clash.at)
   }
 
-  claim result.is_empty() or is_needed_but_absent(plan, booked, result[0])
+  claim every at in 0..booked.statuses.size {
+    if is_needed_but_absent(plan, booked, at) { result.any(clash => clash.at == at) }
+  }
 
-  var found = List<Size>()
-  for at in 0..booked.statuses.size {
-    if is_clash(plan, booked, at) { found.push(at) }
+  performer = booked.performer
+  var found = List<Clash>()
+  var stay: Int? = none
+  for at, status in booked.statuses {
+    invariant stay == stay_on(booked.statuses, at)
+
+    is_on_location =
+      status == :rest and stay is some(worked) and booking.is_away(plan.days[worked], performer)
+    if (status.is_booked() or is_on_location)
+        and performer.absences.any(absence => absence.covers(plan.first_day + at)) {
+      found.push(Clash { at, stay })
+    }
+
+    stay = booking.next_stay(booked.statuses, at, stay)
   }
 
   found
@@ -59,22 +71,29 @@ pub fn report(title: Str, plan: Schedule, bookings: [Booking]) -> Text {
   // No clash is left out.
   claim every booked in bookings {
     every at in 0..booked.statuses.size {
-      if is_needed_but_absent(plan, booked, at) { result.contains(describe(plan, booked, at)) }
+      if is_needed_but_absent(plan, booked, at) {
+        result.contains(describe(plan, booked, Clash { at, stay: stay_on(booked.statuses, at) }))
+      }
     }
   }
 
-  found = bookings.flat_map(booked => find(plan, booked).map(at => describe(plan, booked, at)))
+  found =
+    bookings.flat_map(booked => find(plan, booked).map(clash => describe(plan, booked, clash)))
   if found.is_empty() { return "{title}: none.\n" }
   "{title}: {found.size}\n{found.join("")}"
 }
 
-fn describe(plan: Schedule, booked: Booking, at: Size) -> Text {
-  day = plan.first_day + at
+fn describe(plan: Schedule, booked: Booking, clash: Clash) -> Text {
+  day = plan.first_day + clash.at
   reasons = booked.performer.absences
     .filter(absence => absence.covers(day) and not absence.reason.is_empty())
     .map(absence => absence.reason)
   why = if reasons.is_empty() { "" } else { " ({reasons.join("; ")})" }
-  what = "{booked.statuses[at].name} on {schedule.show_day(day)}"
-  line = "{booked.performer.label()}: {what}, but unavailable{why}"
+  what = match booked.statuses[clash.at] {
+    :rest => "day off in {plan.days[clash.stay else panic("a hold follows a work day")].place.name}"
+    status => "{status.name}"
+  }
+
+  line = "{booked.performer.label()}: {what} on {schedule.show_day(day)}, but unavailable{why}"
   "  {printf.replace_control_chars(line)}\n"
 }

@@ -14,8 +14,8 @@ import ./rules { Rules }
 import ./schedule { Schedule }
 import ./schedule_file
 
-// Prints each performer's work, hold and travel days. Exits with 1 if anyone is booked on a date
-// when they're unavailable.
+// Prints each performer's work, hold and travel days. Exits with 1 if anyone is booked, or kept
+// away from home, on a date when they're unavailable.
 data Options {
   rules: cli.File,     // the cast, and the production's rules for holding them
   schedule: cli.File,  // the shooting schedule

@@ -26,3 +26,19 @@ grep -qxF 'Shoot days: 10000. Scenes: 100000. Pages: 37500.' out
 
 "$PROGRAM" rules before after > out
 [ "$(head -n 1 out)" = 'Must be told: 1 Actor, 1000 Actor' ]
+
+# One hold of 400,000 days off, half at home and half in Rome, for someone who's never available.
+# It would be slow to look through the whole hold for each of its days.
+printf 'base | London\nminimum gap | 1 | shoot days\ncast | 1 | Ann\n' > rules
+echo 'unavailable | 1 | 2027-01-01..9999-12-31' >> rules
+awk 'BEGIN {
+  print "day | 2027-01-01\nscene | 1 | 1 | 1"
+  for (day = 0; day < 400000; day++) print (day == 200000 ? "move | | Rome\noff" : "off")
+  print "day\nscene | 2 | 1 | 1"
+}' > hold
+
+code=0
+"$PROGRAM" rules hold > out || code=$?
+[ "$code" = 1 ]
+grep -qxF 'Clashes: 200004' out
+[ "$(grep -c '^  1 Ann: day off in Rome on ' out)" = 200000 ]
