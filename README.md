@@ -91,6 +91,8 @@ program works out. That the right letters, names and numbers are then printed is
 **Clashes**
 - The clashes found are exactly the cast's work, hold and travel days, and their unpaid days off
   away from home, on unavailable dates. A line is printed for each.
+- So if you work away from home, and have no travel day between that and an unavailable date, a clash
+  is always found on that date. Otherwise an unpaid day never clashes.
 - Once a report is made, an exit code of 0 or 1 means that it was printed in full. It's 1 if there's
   a clash (in the revised schedule, if that's given), and 0 if there isn't.
 

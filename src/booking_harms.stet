@@ -26,7 +26,7 @@ spec fn place_on(statuses: [Status], days: [Day], performer: Performer, at: Int)
   }
 }
 
-spec fn travels_between(statuses: [Status], from: Int, to: Int) -> Bool {
+pub spec fn travels_between(statuses: [Status], from: Int, to: Int) -> Bool {
   any at in 0..statuses.size { from < at < to and statuses[at] == :travel }
 }
 

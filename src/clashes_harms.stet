@@ -1,0 +1,82 @@
+// What must never happen on a date when a performer is unavailable. These claims look only at where
+// they work and when they travel, and don't restate where a day off is spent.
+import ./booking { Booking, book }
+import ./booking_harms { can_get_there, travels_between }
+import ./booking_spec { follows_rules, has_scene, is_gap, is_home, stay_on }
+import ./clashes { is_needed_but_absent }
+import ./rules { Policy }
+import ./schedule { Schedule }
+
+// The performer works away from home on the day `worked`, and has no travel day between it and
+// `at`.
+spec fn is_stranded(plan: Schedule, booked: Booking, at: Int, worked: Int) -> Bool {
+  plan.days.get(worked) is some(day)
+    and has_scene(day, booked.performer)
+    and not is_home(day, booked.performer)
+    and not travels_between(booked.statuses, min(at, worked), max(at, worked))
+}
+
+// Nobody is left on location on an unavailable date, with no day to get home or back, and no clash.
+pub proof fn is_never_stranded_unseen(
+  plan: Schedule,
+  booked: Booking,
+  policy: Policy,
+  at: Int,
+  worked: Int,
+) {
+  require booked.statuses == book(plan, booked.performer, policy)
+  require any absence in booked.performer.absences {
+    absence.first_day <= plan.first_day + at <= absence.last_day
+  }
+
+  require is_stranded(plan, booked, at, worked)
+  claim is_needed_but_absent(plan, booked, at)
+
+  if booked.statuses.get(at) == :rest {
+    stays_put(plan, booked, policy, at)
+    spec stay = stay_on(booked.statuses, at) else at
+    prove not travels_between(booked.statuses, min(stay, worked), max(stay, worked))
+    can_get_there(
+      plan,
+      booked.performer,
+      policy,
+      booked.statuses,
+      min(stay, worked),
+      max(stay, worked),
+    )
+  } else if booked.statuses.get(at) is none | some(:outside | :released) {
+    can_get_there(plan, booked.performer, policy, booked.statuses, min(at, worked), max(at, worked))
+  }
+}
+
+// An unpaid day never clashes unless the performer is stranded.
+pub proof fn is_no_false_alarm(plan: Schedule, booked: Booking, policy: Policy, at: Int) {
+  require booked.statuses == book(plan, booked.performer, policy)
+  require is_needed_but_absent(plan, booked, at)
+  claim booked.statuses[at] is :work | :hold | :travel
+    or any worked: Int { is_stranded(plan, booked, at, worked) }
+
+  if booked.statuses[at] == :rest {
+    stays_put(plan, booked, policy, at)
+    prove is_stranded(plan, booked, at, stay_on(booked.statuses, at) else at)
+  }
+}
+
+// A step in both proofs: each day off has a work day to take its place from, with no travel
+// between.
+proof fn stays_put(plan: Schedule, booked: Booking, policy: Policy, at: Int) {
+  require booked.statuses == book(plan, booked.performer, policy)
+  require booked.statuses.get(at) == :rest
+  claim stay_on(booked.statuses, at) is some(stay)
+    and booked.statuses.get(stay) == :work
+    and not travels_between(booked.statuses, min(at, stay), max(at, stay))
+
+  spec earlier = plan.days[..at].find_last_where(day => has_scene(day, booked.performer))
+  spec later = plan.days[at..].find_where(day => has_scene(day, booked.performer))
+  if earlier is some(previous) and later is some(offset) {
+    prove is_gap(plan.days, previous, at + offset, booked.performer)
+    prove follows_rules(booked.statuses, plan.days, previous, at + offset, booked.performer, policy)
+    prove booked.statuses[..at].find_last_where(status => status == :work) == previous
+    prove booked.statuses[at..].find(:work) == offset
+  }
+}
