@@ -45,6 +45,7 @@ pub fn find(plan: Schedule, booked: Booking) -> List<Clash> {
   var found = List<Clash>()
   var stay: Int? = none
   for at, status in booked.statuses {
+    // `stay` is the work day in whose place the performer begins this day.
     invariant stay == stay_on(booked.statuses, at)
 
     is_on_location =

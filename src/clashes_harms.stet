@@ -33,7 +33,7 @@ pub proof fn is_never_stranded_unseen(
   claim is_needed_but_absent(plan, booked, at)
 
   if booked.statuses.get(at) == :rest {
-    stays_put(plan, booked, policy, at)
+    // There's no travel between the two work days either, so they're in the same place.
     spec stay = stay_on(booked.statuses, at) else at
     prove not travels_between(booked.statuses, min(stay, worked), max(stay, worked))
     can_get_there(
@@ -56,14 +56,10 @@ pub proof fn is_no_false_alarm(plan: Schedule, booked: Booking, policy: Policy, 
   claim booked.statuses[at] is :work | :hold | :travel
     or any worked: Int { is_stranded(plan, booked, at, worked) }
 
-  if booked.statuses[at] == :rest {
-    stays_put(plan, booked, policy, at)
-    prove is_stranded(plan, booked, at, stay_on(booked.statuses, at) else at)
-  }
+  if booked.statuses[at] == :rest { stays_put(plan, booked, policy, at) }
 }
 
-// A step in both proofs: each day off has a work day to take its place from, with no travel
-// between.
+// Each day off has a work day to take its place from, with no travel between them.
 proof fn stays_put(plan: Schedule, booked: Booking, policy: Policy, at: Int) {
   require booked.statuses == book(plan, booked.performer, policy)
   require booked.statuses.get(at) == :rest
