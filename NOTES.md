@@ -1,28 +1,9 @@
 # Notes
 
 ## Open questions about the spec
-SPEC.md is a brief, so these were decided without the owner. The first three affect pay.
-
-- **What is a gap?** Taken to be the days between two work days, less any day spent traveling home
-  or back. The rules file says whether calendar days or shoot days are counted. A gap that meets
-  the minimum always releases, unless the rules keep that performer. There's no cap on releases.
-- **Who travels?** Taken to be anyone who next works in a different place from where they are, and
-  anyone who starts, finishes or is released away from home. A move takes a whole day.
-- **Is a day off during a hold paid?** Only if the rules file says so.
-- **Is a hold on an unavailable date a clash?** Yes, since a held performer can be called in. So is
-  travel.
-- **What must a performer be told?** Any date on which their work, hold or travel differs, including
-  where they work, in which scenes and for how many pages. Someone in one part of a split scene is
-  also told if the whole scene's length changes, even though their own part is as it was.
-- **Must they be told of a release that changes no paid day?** Taken to be no. If the days off
-  between someone's scenes become enough shoot days, `SW / / WF` becomes `SWD . . PWF`, and they
-  aren't told of the drop and pickup. Nor are they told of the reverse.
-- **Is a travel day to another place a change?** Taken to be no. The notice lists the work day that's
-  now elsewhere, but not a travel day that keeps its date.
-- **Should a likely slip be refused?** These are read as written, with no warning:
-  - A home of `Lisboa` isn't `Lisbon`, so it brings paid travel days.
-  - Scenes `7` and `07`, or `7A` and `7 A`, are two scenes.
-- **What are the file formats?** None was given. README.md has the ones chosen.
+- **Should a date in a schedule's note be refused too?** `off | 2027-03-06 | 2027-03-07` is one day
+  off and a note. If two were meant, the undated days after it come a day early, and their clashes
+  are looked for on those dates. It's accepted, since the owner's rule is about `unavailable` lines.
 
 ## Rules that must always hold
 1. I'm down to work on every day that has one of my scenes, and on no other.
@@ -37,6 +18,7 @@ SPEC.md is a brief, so these were decided without the owner. The first three aff
    the line refused.
 
 ## Other rules that a user would notice
+- A gap that meets the minimum always releases someone who isn't kept. There's no cap on releases.
 - Start and Finish in the totals are the first and last work days, and not the travel around them.
 - The chart shows the day before or after the schedule, as a day off, only if someone travels on it.
 - A week's chart leaves out anyone with nothing that week. The totals list the whole cast.
@@ -45,8 +27,8 @@ SPEC.md is a brief, so these were decided without the owner. The first three aff
 - A travel day is paid even when it falls on a day off.
 - A clash on a day off names the performer's place, spelled as for the work day that it's taken from.
   With no travel day in the hold, that's the day they last worked.
-- A notice calls an unpaid day off `free`, even if it's away from home and clashes.
-- A move within a shoot day isn't a `move`. A move to where the company already is gets refused.
+- A move takes a whole day, so one within a shoot day isn't a `move`. A move to where the company
+  already is gets refused.
 - Places, keywords (including the `of` in a length) and scene numbers ignore case. Places and scene
   numbers also ignore invisible marks, the kind and number of spaces between words, and whether an
   accented letter was typed as one character or two. The accent counts, but the dot on an i doesn't,
@@ -62,3 +44,9 @@ SPEC.md is a brief, so these were decided without the owner. The first three aff
 - Both schedules are read with the same rules, and compared by date. The order of scenes within a
   day, their descriptions and who else is in them aren't changes. Nor is cutting the same pages of a
   scene into other parts on the same day.
+- Someone in one part of a split scene is told if the whole scene's length changes, even though their
+  own part is as it was.
+- Nobody is told of a drop and pickup that changes no paid day, as when `SW / / WF` becomes
+  `SWD . . PWF`, or of the reverse.
+- A notice lists a work day that's now elsewhere, but leaves out a travel day that keeps its date.
+- A notice calls an unpaid day off `free`, even if it's away from home and clashes.

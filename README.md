@@ -55,9 +55,14 @@ An `unavailable` line is refused if its reason has anything like `2027-03-12` in
 isn't real. Dates written in other ways in a reason, such as `back 13 March` or `12/03/2027`, are
 only words, and don't count as unavailable.
 
+Write each place and each scene number the same way throughout, since nothing warns of a second
+spelling. `Lisboa` and `Lisbon` are two places, so a home in one brings paid travel days, and can
+bring clashes, for work in the other. `7` and `07` are two scenes, as are `7A` and `7 A`, so the
+pages of both are counted.
+
 ## Holds and travel
-- Between two work days, a performer is released if the gap meets the minimum, and held otherwise.
-  Someone who's kept is always held.
+- The days between two work days are a gap. A performer is released if it meets the minimum, and held
+  otherwise. Someone who's kept is always held.
 - Someone who works away from home travels the day before they start or are picked up, and the day
   after they finish or are dropped. Those days don't count toward the gap.
 - Someone on hold whose next scene is in another place travels on the company's last move before it.

@@ -691,3 +691,39 @@ test "a day off's place is compared like any other, and spelled as for its work 
       """)
   })
 }
+
+test "nobody is told of a drop and pickup that changes no paid day" with scenarios {
+  with_files(() => {
+    write_file("short", "base | London\nminimum gap | 2 | shoot days\ncast | 2 | Tomas\n")
+    write_file("held", "day | 2027-03-05\nscene | 1 | 2 | 2\noff\noff\nday\nscene | 2 | 1 | 2\n")
+    write_file("dropped", "day | 2027-03-05\nscene | 1 | 2 | 2\nday\nday\nday\nscene | 2 | 1 | 2\n")
+    expect run_command("short held dropped") == CommandResult {
+      stdout: "Nobody needs to be told.\n\nClashes before: none.\n\nClashes now: none.\n",
+    }
+  })
+}
+
+test "Lisboa isn't Lisbon, and scene 07 isn't scene 7" with scenarios {
+  with_files(() => {
+    write_file("lisboa", "base | Lisbon\nminimum gap | 1 | shoot days\ncast | 1 | Ines | Lisboa")
+    write_file("sevens", "day | 2027-03-02\nscene | 7 | 1 | 1\nscene | 07 | 1 | 1")
+    printed = run_command("lisboa sevens").stdout
+    expect printed.contains("1 Ines    T       SWF     T\n")
+    expect printed.contains("Scenes: 2. Pages: 2.\n")
+  })
+}
+
+test "a notice leaves out a travel day that keeps its date" with scenarios {
+  with_files(() => {
+    write_file("rome", "move | 2027-03-01 | Rome\nday\nscene | 1 | 1 | 1")
+    write_file("oslo", "move | 2027-03-01 | Oslo\nday\nscene | 1 | 1 | 1")
+    expect run_command("rules rome oslo").stdout.starts_with("""
+      Must be told: 1 Ann
+
+      1 Ann
+        Tue 2027-03-02  work in Rome on sc. 1 (1) -> work in Oslo on sc. 1 (1)
+        Days: work 1, hold 0, travel 2, paid 3
+
+      """)
+  })
+}
