@@ -1,9 +1,7 @@
 # Notes
 
 ## Open questions about the spec
-- **Should a date in a schedule's note be refused too?** `off | 2027-03-06 | 2027-03-07` is one day
-  off and a note. If two were meant, the undated days after it come a day early, and their clashes
-  are looked for on those dates. It's accepted, since the owner's rule is about `unavailable` lines.
+None.
 
 ## Rules that must always hold
 1. I'm down to work on every day that has one of my scenes, and on no other.
@@ -16,6 +14,10 @@
 6. If a reshuffle changes any of my days, I'm on the list of who must be told. If it doesn't, I'm not.
 7. A date that I type in the usual form on an `unavailable` line either counts as unavailable or gets
    the line refused.
+8. No paid day, night away or trip is left out of the price or charged twice, and the figures add up
+   to the cent. A price that's needed and isn't given is never taken as zero.
+9. No other choice of weeks would give a performer lower fees.
+10. If I needn't be told of a reshuffle, my price doesn't change.
 
 ## Other rules that a user would notice
 - A gap that meets the minimum always releases someone who isn't kept. There's no cap on releases.
@@ -50,3 +52,11 @@
   `SWD . . PWF`, or of the reverse.
 - A notice lists a work day that's now elsewhere, but leaves out a travel day that keeps its date.
 - A notice calls an unpaid day off `free`, even if it's away from home and clashes.
+- A hold or travel day that costs nothing, as with `hold pay | 0`, still counts in `Paid`.
+- A week may start before the schedule or end after it. Its rate is never prorated, and it covers
+  fees alone: nights and trips in it are charged as usual.
+- Only the places where a performer spends a night away need a per diem, and only the trips that are
+  made need a fare. A fare is never made up from two others. A price that isn't used is accepted.
+- A price given twice is refused even if the amounts agree. An amount may have leading zeros, but no
+  sign, separator or currency, and a percentage has no `%`.
+- A note that's only a date is refused even if it's the line's own date, or the date is left blank.
