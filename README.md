@@ -55,6 +55,10 @@ An `unavailable` line is refused if its reason has anything like `2027-03-12` in
 isn't real. Dates written in other ways in a reason, such as `back 13 March` or `12/03/2027`, are
 only words, and don't count as unavailable.
 
+A `day` or `off` line is refused if its note is nothing but a date like `2027-03-07`, real or not. A
+note with anything more in it, such as `was 2027-03-04` or `2027-03-06..2027-03-07`, is only a note,
+and its line is still one day.
+
 Write each place and each scene number the same way throughout, since nothing warns of a second
 spelling. `Lisboa` and `Lisbon` are two places, so a home in one brings paid travel days, and can
 bring clashes, for work in the other. `7` and `07` are two scenes, as are `7A` and `7 A`, so the
@@ -111,8 +115,8 @@ program works out. That the right letters, names and numbers are then printed is
 
 **Only tested**
 - Reading the files: which file is which, and how their text becomes dates, lengths, places, scene
-  numbers, casts and rules. That a sound file is accepted, and that a date in a reason is refused,
-  are only tested too.
+  numbers, casts and rules. That a sound file is accepted, and that a date in a reason or as a note
+  is refused, are only tested too.
 - What the reports say: the chart, each performer's start, finish, pages and counts of days (`Paid`
   too), who's named as `Must be told`, each notice's dates and each clash's wording.
 - That no other clashes are printed, and that the exit code is 3 only if output was lost.

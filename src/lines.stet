@@ -58,6 +58,15 @@ pub fn Line.date(self, text: Str) -> time.Date {
   time.Date.parse(text) else fail @mistake("\"{text}\" isn't a date such as 2027-03-01")
 }
 
+const date_form = "0000-00-00"
+
+// Looks for anything that's written like a date, whether or not it's a real one.
+pub fn has_date(text: Str) -> Bool {
+  text.bytes.map(byte => if byte.is_digit() { '0' } else { byte }).contains(date_form)
+}
+
+pub fn is_only_date(text: Str) -> Bool { text.size == date_form.size and has_date(text) }
+
 pub fn Line.cast_number(self, text: Str) -> Int {
   text.parse_digits(10) else fail @mistake("\"{text}\" isn't a cast number")
 }

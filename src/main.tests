@@ -507,6 +507,17 @@ test "a date in a reason is refused, and other words aren't" with scenarios {
   })
 }
 
+test "a second date on a day off is refused, and isn't taken for a note" with scenarios {
+  with_files(() => {
+    write_file(
+      "weekend",
+      "day | 2027-03-05\nscene | 1 | 1 | 1\noff | 2027-03-06 | 2027-03-07\nday\nscene | 2 | 1 | 1\n",
+    )
+    expect run_command("rules weekend")
+      == refused("weekend:3: a note can't be just a date: each day needs a line of its own")
+  })
+}
+
 const wedding = "unavailable | 2 | 2027-03-06 | wedding\n"
 
 test "an unpaid day off on location clashes, and stays unpaid" with scenarios {

@@ -96,18 +96,13 @@ fn parse_absence(line: Line) -> Absence {
 
   // A date in the reason wouldn't count as unavailable, so a clash with it would be missed.
   reason = line.field(2)
-  if has_date(reason) {
+  if lines.has_date(reason) {
     fail line.mistake(
       "a reason can't have a date in it: write a range as in 2027-03-10..2027-03-12"
     )
   }
 
   Absence { first_day: first.day_number(), last_day: last.day_number(), reason }
-}
-
-// Looks for anything that's written like a date, whether or not it's a real one.
-fn has_date(text: Str) -> Bool {
-  text.bytes.map(byte => if byte.is_digit() { '0' } else { byte }).contains("0000-00-00")
 }
 
 fn parse_policy(all: [Line]) -> Policy {

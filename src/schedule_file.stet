@@ -66,6 +66,12 @@ fn parse_day(line: Line, place: Place) -> Day {
   match line.keyword {
     "day" | "off" => {
       line.check_form("{line.keyword} | DATE | NOTE", 0, 2)
+
+      // If two days were meant, every undated day after them would come a day early.
+      if lines.is_only_date(line.field(1)) {
+        fail line.mistake("a note can't be just a date: each day needs a line of its own")
+      }
+
       Day { kind: if line.keyword == "day" { :shoot } else { :off }, place }
     }
     "move" => {

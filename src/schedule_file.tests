@@ -41,6 +41,29 @@ test "a date can't be skipped, repeated or out of order" {
     == "2: this day is 2027-03-02, not {date}: each day needs one line, in order"
 }
 
+test "a note that's nothing but a date is refused, real or not" {
+  date = each("2027-03-03", "2027-03-02", "2027-02-30", "0000-00-00", "9999-99-99")
+  expect refusal("{monday}{each("day", "OFF")} | {each("2027-03-02", "")} |\u{a0}{date} ")
+    == "2: a note can't be just a date: each day needs a line of its own"
+}
+
+test "a note with more in it, or with a date in another form, stays a note" {
+  note = each(
+    "was 2027-03-04",
+    "2027-03-04?",
+    "12027-03-04",
+    "2027-03-02..2027-03-03",
+    "2027-3-4",
+    "2027/03/04",
+    "04-03-2027",
+  )
+  expect refusal("{monday}{each("day", "off")} | | {note}") == "accepted"
+}
+
+test "a scene's description may be a date" {
+  expect refusal(monday + "scene | 1 | 1 | 1 | 2027-03-04") == "accepted"
+}
+
 test "the calendar has to have a day to travel on at each end" {
   limits = "a schedule has to fit between 0000-01-02 and 9999-12-30"
   expect refusal("day | 0000-01-01") == "1: {limits}"
