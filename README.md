@@ -38,6 +38,11 @@ Both are UTF-8 text, with `|` between fields. Blank lines and lines that start w
 | `cast \| 3 \| Ines \| Lisbon` | A cast number, a name and a home. The home is the base if it's left out. |
 | `keep \| 1` | This performer is never released. |
 | `unavailable \| 2 \| 2027-03-10..2027-03-12 \| wedding` | One date or a range, and a reason if you like. |
+| `rate \| 2 \| 450 \| 1800` | A cast number, a day rate and, if you like, a weekly rate. |
+| `hold pay \| 50` | A hold day's whole percentage of the day rate, from 0 to 100. The default is 100. |
+| `travel pay \| 75` | The same for a travel day. |
+| `per diem \| Lisbon \| 65.50` | What a night in this place costs, for someone who lives elsewhere. |
+| `fare \| London \| Lisbon \| 220` | One trip between two places, in either direction. |
 
 | In the schedule | Means |
 |-|-|
@@ -50,6 +55,9 @@ Both are UTF-8 text, with `|` between fields. Blank lines and lines that start w
 Each calendar day has one line. Only the first needs its date, so adding a day shifts the rest. A
 later date, if it's given, has to be the right one. Notes, descriptions and a scene's cast are
 optional.
+
+An amount is digits, with no decimals or exactly two, from 0 to 9999999.99. A price that's given
+twice is refused, and so is a fare from a place to itself.
 
 An `unavailable` line is refused if its reason has anything like `2027-03-12` in it, even a date that
 isn't real. Dates written in other ways in a reason, such as `back 13 March` or `12/03/2027`, are

@@ -518,6 +518,37 @@ test "a second date on a day off is refused, and isn't taken for a note" with sc
   })
 }
 
+test "without --cost, prices change nothing, but they have to be sound" with scenarios {
+  with_files(() => {
+    ann = "base | London\nminimum gap | 4 | calendar days\ncast | 1 | Ann"
+    write_file("tuesday", "day | 2027-03-02 | was 2027-03-04\nscene | 1 | 1 | 1\n")
+    write_file("twice", "{ann}\nfare | London | Rome | 150\nfare | ROME | London | 150\n")
+    expect run_command("twice tuesday")
+      == refused("twice:5: the fare between ROME and London is given twice")
+
+    write_file("no_fare", "{ann} | Londn\nrate | 1 | 100\nper diem | London | 90\n")
+    expect run_command("no_fare tuesday") == CommandResult {
+      stdout: """
+        Mar 2027  Mon 01  Tue 02  Wed 03
+        Day       off     1       off
+        Pages             1
+        1 Ann     T       SWF     T
+
+        S start, W work, F finish, H hold, T travel, D drop (released), P pickup
+        / unpaid day off, ! clash with an unavailable date
+
+        Cast   Start       Finish      Work  Hold  Travel  Paid  Pages
+        1 Ann  2027-03-02  2027-03-02     1     0       2     3      1
+
+        Shoot days: 1. Scenes: 1. Pages: 1.
+
+        Clashes: none.
+
+        """,
+    }
+  })
+}
+
 const wedding = "unavailable | 2 | 2027-03-06 | wedding\n"
 
 test "an unpaid day off on location clashes, and stays unpaid" with scenarios {

@@ -1,7 +1,8 @@
-// The production's rules file: its cast, and when they're held or released.
+// The production's rules file: its cast, when they're held or released, and what they cost.
 import time
 import ./lines { Line, Mistake }
 import ./places { Place }
+import ./prices { Prices }
 
 // Which days count toward the minimum gap.
 pub type GapUnit = calendar_days | shoot_days
@@ -26,7 +27,7 @@ pub data Performer {
 pub fn Performer.label(self) -> Text { "{@number} {@name}" }
 
 // The company starts at `base`. `cast` is keyed by cast number, in rising order.
-pub data Rules { base: Place, policy: Policy, cast: Map<Int, Performer> }
+pub data Rules { base: Place, policy: Policy, cast: Map<Int, Performer>, prices: Prices }
 
 // The lines may come in any order.
 pub fn parse(text: Str) -> Rules {
@@ -44,13 +45,15 @@ pub fn parse(text: Str) -> Rules {
         cast[listed_number(cast, line, line.field(0))].absences.push(parse_absence(line))
       }
       "base" | "cast" | "minimum gap" | "days off" => {}
+      "rate" | "hold pay" | "travel pay" | "per diem" | "fare" => {}
       else => fail line.mistake(
-        "expected a line that starts with base, minimum gap, days off, cast, keep or unavailable"
+        "expected a line that starts with base, minimum gap, days off, cast, keep, unavailable, "
+          + "rate, hold pay, travel pay, per diem or fare"
       )
     }
   }
 
-  Rules { base, policy: parse_policy(all), cast }
+  Rules { base, policy: parse_policy(all), cast, prices: prices.parse(all, cast) }
 }
 
 // Reads a cast number, which has to be in the cast list, since a slip would lose someone's call.
@@ -131,7 +134,7 @@ fn parse_days_off(all: [Line]) -> Bool {
 }
 
 // Finds a line that may only be given once.
-fn setting(all: [Line], keyword: Str) -> Line? {
+pub fn setting(all: [Line], keyword: Str) -> Line? {
   found = all.filter(line => line.keyword == keyword)
   if found.size > 1 { fail found[1].mistake("\"{keyword}\" is given twice") }
   found.first()

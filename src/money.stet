@@ -1,0 +1,12 @@
+// Money. It's kept as a whole number of cents, so every sum is exact.
+
+// A price in the rules, from 0 to 9999999.99.
+pub type Amount = Int where 0 <= it <= 999_999_999
+
+// Reads digits with no decimals or exactly two, such as "450" or "65.50".
+pub fn parse(text: Str) -> Amount? {
+  (whole, fraction) = text.cut('.')
+  decimals = fraction else "00"
+  if whole.is_empty() or decimals.size != 2 { return none }
+  Amount.of(try "{whole}{decimals}".parse_digits(10))
+}

@@ -1,0 +1,73 @@
+// The prices come first, so that their line numbers start at 1.
+fn read(text: Str) -> Prices {
+  rest = "base | London\nminimum gap | 3 | shoot days\ncast | 1 | Ann\ncast | 2 | Bo"
+  rules.parse("{text}\n{rest}").prices
+}
+
+// Returns what's wrong with the prices, after its line number.
+fn refusal(text: Str) -> Text {
+  _ = read(text) catch mistake { return "{mistake.line else 0}: {mistake.message}" }
+  "accepted"
+}
+
+test "a rate has a day rate, and may have a weekly one" {
+  rates = read("rate | 2 | 450 | 1800\nRATE | 01 | 99.95{each("", " |")}").rates
+  expect rates[2] == Rate { daily: 45_000, weekly: 180_000 }
+  expect rates[1] == Rate { daily: 9_995, weekly: none }
+}
+
+test "hold and travel pay are whole percentages, and each defaults to 100" {
+  percent = each(0, 50, 100)
+  held = read("Hold Pay | {percent}")
+  expect (held.hold_pay, held.travel_pay) == (percent, 100)
+  traveled = read("travel pay | {percent}")
+  expect (traveled.hold_pay, traveled.travel_pay) == (100, percent)
+
+  keyword = each("hold pay", "travel pay")
+  expect refusal("{keyword} | {each("101", "-1", "50%", "50.00", "half", "9".repeat(30))}")
+    == "1: {keyword} has to be a whole number, from 0 to 100"
+}
+
+test "places are compared as elsewhere, and a fare is for either direction" {
+  given = read("per diem | İZMİR | 65.50\nfare | new  york | İzmir | 220")
+  (izmir, new_york) = (Place.named("Izmir"), Place.named("New York"))
+  expect given.per_diems.get(izmir.key) == 6_550
+  expect given.fares.get(each(route(izmir, new_york), route(new_york, izmir))) == 22_000
+}
+
+test "a price that's given twice is refused, even if the two agree" {
+  expect refusal("rate | 1 | 5\nrate | 01 | 5") == "2: the rate for cast number 1 is given twice"
+  keyword = each("hold pay", "travel pay")
+  expect refusal("{keyword} | 5\n{keyword} | 5") == "2: \"{keyword}\" is given twice"
+  expect refusal("per diem | Rome | 5\nper diem | ROME | 5")
+    == "2: the per diem for ROME is given twice"
+  (from, to) = each(("ROME", "Oslo"), ("Oslo", "ROME"))
+  expect refusal("fare | Rome | Oslo | 5\nfare | {from} | {to} | 5")
+    == "2: the fare between {from} and {to} is given twice"
+}
+
+test "fares that share a place, or the letters of two, are different fares" {
+  expect read("fare | a | bc | 1\nfare | ab | c | 2\nfare | c | a | 3").fares.size == 3
+}
+
+test "an unlisted cast number, and a fare from a place to itself, are refused" {
+  expect refusal("rate | 3 | 5") == "1: cast number 3 isn't in the cast list"
+  expect refusal("fare | Rome | ROME | 0") == "1: this fare is from Rome to itself"
+}
+
+test "a line with a field too few or too many is refused" {
+  expect refusal(each("rate | 1", "rate | 1 | | 5", "rate | 1 | 5 | 5 | 5"))
+    == `1: expected "rate | CAST NUMBER | DAY RATE | WEEKLY RATE"`
+  expect refusal(each("hold pay", "hold pay |", "hold pay | 5 | 5"))
+    == `1: expected "hold pay | PERCENTAGE"`
+  expect refusal(each("per diem | Rome", "per diem | | 5", "per diem | Rome | 5 | 5"))
+    == `1: expected "per diem | PLACE | AMOUNT"`
+  expect refusal(each("fare | Rome | 5", "fare | Rome | | 5", "fare | Rome | Oslo | 5 | 5"))
+    == `1: expected "fare | PLACE | PLACE | AMOUNT"`
+}
+
+test "a malformed amount is refused wherever it stands" {
+  start = each("rate | 1", "rate | 1 | 5", "per diem | Rome", "fare | Rome | Oslo")
+  expect refusal("{start} | 65.5")
+    == `1: "65.5" isn't an amount such as 450 or 65.50, up to 9999999.99`
+}
