@@ -1,0 +1,36 @@
+// Works out a performer's fees: the cheapest mix of weeks and single days.
+import ./booking { Status }
+import ./money { Amount }
+import ./prices { Percent, Prices, Rate }
+
+const days_in_week = 7
+
+// `statuses` has a status for every date, paid or not, so any seven in a row make a week.
+pub fn total(statuses: [Status], rate: Rate, given: Prices) -> Int {
+  singles = statuses.map(status => single_fee(status, rate.daily, given))
+  if rate.weekly is some(weekly) { cheapest(singles, weekly) } else { singles.sum() }
+}
+
+// What a day costs if no week covers it.
+fn single_fee(status: Status, daily: Amount, given: Prices) -> Int {
+  match status {
+    :work => daily
+    :hold => share(daily, given.hold_pay)
+    :travel => share(daily, given.travel_pay)
+    :outside | :rest | :released => 0
+  }
+}
+
+// Rounds to the nearest cent, half up.
+fn share(daily: Amount, percent: Percent) -> Int { (daily * percent + 50) / 100 }
+
+// `least[n]` is the least that the first n days can cost. The last of them is either paid singly,
+// or ends a week, which may have begun before the first.
+fn cheapest(singles: [Int], weekly: Amount) -> Int {
+  var least: List<Int> = [0]
+  for at, single in singles {
+    least.push(min(least[at] + single, least[max(at + 1 - days_in_week, 0)] + weekly))
+  }
+
+  least[singles.size]
+}

@@ -1,0 +1,70 @@
+import random
+
+// In `days`, W is a work day, H a hold, T a travel day, / an unpaid day off and . a released day.
+fn fees_for(days: Str, daily: Amount, weekly: Amount? = none, hold_pay: Percent = 50) -> Int {
+  statuses = days.bytes.map(letter => match letter {
+    'W' => Status.work
+    'H' => Status.hold
+    'T' => Status.travel
+    '/' => Status.rest
+    else => Status.released
+  })
+
+  given = Prices { rates: Map(), hold_pay, travel_pay: 75, per_diems: Map(), fares: Map() }
+  total(statuses, Rate { daily, weekly }, given)
+}
+
+test "singly, a work day costs the day rate, and a hold or travel day its percentage" {
+  expect fees_for("TWH/WT..W", 1000) == 750 + 1000 + 500 + 1000 + 750 + 1000
+  expect fees_for("WHW", 1000, hold_pay: 0) == 2000
+  expect fees_for("", 1000, weekly: 1) == 0
+}
+
+test "each day is rounded by itself, half up" {
+  expect fees_for("HHH", 101) == 3 * 51
+  expect fees_for("H", 1, hold_pay: 49) == 0
+  expect fees_for("TT", 103) == 2 * 77
+  expect fees_for("H", 999_999_999, hold_pay: 100) == 999_999_999
+}
+
+test "a week is seven dates, paid or not, and may span a release" {
+  expect fees_for("W.....W", 100, weekly: 150) == 150
+  expect fees_for("W......W", 100, weekly: 150) == 200
+  expect fees_for("WWWWW//WWWWW//WW", 100, weekly: 400) == 1000
+}
+
+test "a week starts wherever it saves the most" {
+  expect fees_for("W...WWWWWWW", 100, weekly: 350) == 450
+
+  // Taking the busiest seven days first would leave some on each side, and cost 570.
+  expect fees_for("WWW.WWWWWWW.WW", 100, weekly: 190) == 380
+}
+
+test "a week is used only if it's cheaper, even for one day" {
+  expect fees_for("WWWWWWW", 100, weekly: 701) == 700
+  expect fees_for("W", 100, weekly: 60) == 60
+  expect fees_for("WWWWWWWW", 100, weekly: 0) == 0
+}
+
+// Tries every set of up to `weeks` more weeks that start on `from` or later, even ones that
+// overlap.
+fn by_trying(singles: [Int], weekly: Int, from: Int, weeks: Int) -> Int {
+  var best = singles.sum()
+  if weeks == 0 { return best }
+  for start in from..singles.size {
+    left =
+      List.filled_by(singles.size, at => if start <= at <= start + 6 { 0 } else { singles[at] })
+    best = min(best, weekly + by_trying(left, weekly, start + 1, weeks - 1))
+  }
+
+  best
+}
+
+test "no other choice of weeks is cheaper" {
+  var rng = random.new(3)
+  for _ in 0..300 {
+    singles = List.filled_by(rng.below(22), _ => max(rng.below(16) - 5, 0))
+    weekly = rng.below(40)
+    expect cheapest(singles, weekly) == by_trying(singles, weekly, -6, 3)
+  }
+}
