@@ -1,5 +1,5 @@
 // The lines of the rules file that say what the cast costs.
-import ./lines { Line }
+import ./lines { Line, Mistake }
 import ./money { Amount }
 import ./places { Place }
 import ./rules { Performer }
@@ -20,6 +20,16 @@ pub data Prices {
 // A route is the same in either direction.
 pub fn route(from: Place, to: Place) -> (Text, Text) {
   if from.key < to.key { (from.key, to.key) } else { (to.key, from.key) }
+}
+
+// A price that isn't given is never taken as zero. It's a mistake in the rules, if it's needed.
+pub fn Prices.per_diem(self, place: Place) -> Amount {
+  @per_diems.get(place.key) else fail Mistake { message: "there's no per diem for {place.name}" }
+}
+
+pub fn Prices.fare(self, from: Place, to: Place) -> Amount {
+  @fares.get(route(from, to))
+    else fail Mistake { message: "there's no fare between {from.name} and {to.name}" }
 }
 
 pub fn parse(all: [Line], cast: Map<Int, Performer>) -> Prices {
