@@ -16,3 +16,11 @@ test "the largest amount is 9999999.99" {
   expect parse("9999999.99") == 999_999_999
   expect parse(each("10000000", "10000000.00", "{Int.max_value()}", "9".repeat(40))) is none
 }
+
+test "an amount is written with two decimals and no separators" {
+  expect [0, 5, 50, 123_456_700].map(cents => show(cents)) == ["0.00", "0.05", "0.50", "1234567.00"]
+}
+
+test "an amount reads back as it's written" (amount: Amount) {
+  expect parse(show(amount)) == amount
+}

@@ -23,6 +23,11 @@ pub fn route(from: Place, to: Place) -> (Text, Text) {
 }
 
 // A price that isn't given is never taken as zero. It's a mistake in the rules, if it's needed.
+pub fn Prices.rate(self, performer: Performer) -> Rate {
+  @rates.get(performer.number)
+    else fail Mistake { message: "there's no rate for {performer.label()}" }
+}
+
 pub fn Prices.per_diem(self, place: Place) -> Amount {
   @per_diems.get(place.key) else fail Mistake { message: "there's no per diem for {place.name}" }
 }

@@ -1,0 +1,54 @@
+// What each performer costs under one schedule.
+import ./booking { Booking }
+import ./expenses
+import ./fees
+import ./money { Cents }
+import ./prices { Prices }
+import ./schedule { Schedule }
+
+pub data Bill {
+  paid_days: Int,
+  fees: Cents,
+  nights: Int,
+  per_diem: Cents,
+  trips: Int,
+  fares: Cents,
+}
+
+pub fn Bill.total(self) -> Cents { @fees + @per_diem + @fares }
+
+// Returns a bill for each booking. Fails if a price is needed and isn't given.
+pub fn price_cast(plan: Schedule, bookings: [Booking], given: Prices) -> List<Bill> {
+  bookings.map(booked => price(plan, booked, given))
+}
+
+pub fn price(plan: Schedule, booked: Booking, given: Prices) -> Bill {
+  paid_days = booked.paid_days()
+  due = if paid_days == 0 {
+    0
+  } else {
+    fees.total(booked.statuses, given.rate(booked.performer), given)
+  }
+
+  spent = expenses.total(plan, booked, given)
+  Bill {
+    paid_days,
+    fees: due,
+    nights: spent.nights,
+    per_diem: spent.per_diem,
+    trips: spent.trips,
+    fares: spent.fares,
+  }
+}
+
+// Adds up each column.
+pub fn sum(bills: [Bill]) -> Bill {
+  Bill {
+    paid_days: bills.sum(bill => bill.paid_days),
+    fees: bills.sum(bill => bill.fees),
+    nights: bills.sum(bill => bill.nights),
+    per_diem: bills.sum(bill => bill.per_diem),
+    trips: bills.sum(bill => bill.trips),
+    fares: bills.sum(bill => bill.fares),
+  }
+}
