@@ -1,13 +1,15 @@
 # dood
 
 Reads a film's shooting schedule and prints its Day Out of Days: each performer's start, work, hold,
-travel and finish days. Given a second schedule, it lists who must be told about the change. Either
-way, it reports every clash with a date on which someone is unavailable.
+travel and finish days. Given a second schedule, it lists who must be told about the change. With
+`--cost`, it prices the cast, or the change, instead. It always reports every clash with a date on
+which someone is unavailable.
 
 Build it with `stet build`, which writes tmp/main, and try:
 
     tmp/main examples/rules.txt examples/schedule.txt
     tmp/main examples/rules.txt examples/schedule.txt examples/revised.txt
+    tmp/main --cost examples/rules.txt examples/schedule.txt
 
 The first prints a chart like this for each week, and then totals and clashes:
 
@@ -21,7 +23,18 @@ The first prints a chart like this for each week, and then totals and clashes:
 
 S is start, W work, F finish, H hold, T travel, D drop (released), P pickup, / an unpaid day off
 during a hold, and ! a clash. The second begins `Must be told: 1 Mara, 2 Tomas, 3 Ines`, and gives
-each one's changed dates and totals, and the clashes before and after.
+each one's changed dates and totals, and the clashes before and after. The third prints this, and
+then the clashes:
+
+    Cast      Paid     Fees  Nights  Per diem  Trips   Fares     Total
+    1 Mara       7  5750.00       4    262.00      2  440.00   6452.00
+    2 Tomas      5  2025.00       2    131.00      2  440.00   2596.00
+    3 Ines       2  1200.00       0      0.00      0    0.00   1200.00
+    4 Porter     4   600.00       0      0.00      0    0.00    600.00
+    Total       18  9575.00       6    393.00      4  880.00  10848.00
+
+With a second schedule, `--cost` gives each performer's total before and now, and the change in their
+fees, per diem, fares and total.
 
 It exits with 0 if there's no clash, 1 if there is one (in the revised schedule, if that's given),
 2 for bad input, whose file and line it names, and 3 if output was lost. A pipe that closes early,
@@ -82,6 +95,19 @@ pages of both are counted.
 - An unpaid day off during a hold clashes only if it's spent away from home. The chart shows `/!`,
   and the day stays unpaid. Someone on hold stays where they last worked until their travel day, and
   after it is where they next work, wherever the company is. A released day never clashes.
+
+## What `--cost` charges
+Days are booked as above, whatever they cost.
+- **Fees.** Singly, a work day costs the day rate, and a hold or travel day its percentage, rounded
+  for each day to the nearest cent, half up. The weekly rate covers the paid days in any seven dates
+  in a row, even across a release. The fees are the cheapest mix of weeks and single days.
+- **Fares.** Everyone starts at home, and each travel day is one trip. The one after a drop or a
+  finish goes home, and any other goes straight to where they next work.
+- **Per diem.** Each night away from home costs that place's per diem, whether or not the day is paid.
+  A travel day's night is spent where the trip ends, and so is each night until the next trip.
+
+If either schedule needs a rate, a per diem or a fare that isn't given, `--cost` names one that's
+missing, prints nothing else and exits with 2. Someone with no scenes needs no rate.
 
 ## What's proved, and what's tested
 These are proved for every schedule and cast, once the files have been read. Most are about what the

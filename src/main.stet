@@ -1,14 +1,16 @@
-// dood RULES SCHEDULE [REVISED]
+// dood [--cost] RULES SCHEDULE [REVISED]
 //
-// Prints a shooting schedule's Day Out of Days, or who must be told about a revised one. Only this
-// module reads files or prints.
+// Prints a shooting schedule's Day Out of Days, or who must be told about a revised one, or what
+// they cost. Only this module reads files or prints.
 import cli
 import io
 import system
+import ./bills
 import ./booking
 import ./changes
 import ./chart
 import ./clashes
+import ./cost_table
 import ./lines { Mistake }
 import ./rules { Rules }
 import ./schedule { Schedule }
@@ -17,7 +19,9 @@ import ./schedule_file
 // Prints each performer's work, hold and travel days. Exits with 1 if anyone is booked, or kept
 // away from home, on a date when they're unavailable.
 data Options {
-  rules: cli.File,     // the cast, and the production's rules for holding them
+  // price the cast, or the change, in place of the chart or the notices
+  cost: Bool,
+  rules: cli.File,     // the cast, and the production's rules for holding and paying them
   schedule: cli.File,  // the shooting schedule
   revised: cli.File?,  // a second schedule: list who must be told about the change
 }
@@ -36,25 +40,35 @@ const exit_output_lost: u8 = 3
 
 fn load<T: Owned>(file: cli.File, parse: fn(Str) -> T fails Mistake) -> T {
   text = io.read_text(file.path()) catch e { fail BadInput { message: "{e.unquoted()}" } }
-  parse(text) catch mistake {
-    place = if mistake.line is some(line) { "{file.text()}:{line}" } else { "{file.text()}" }
-    fail BadInput { message: "{place}: {mistake.message}" }
-  }
+  parse(text) catch mistake { fail found_in(file, mistake) }
+}
+
+fn found_in(file: cli.File, mistake: Mistake) -> BadInput {
+  place = if mistake.line is some(line) { "{file.text()}:{line}" } else { "{file.text()}" }
+  BadInput { message: "{place}: {mistake.message}" }
 }
 
 fn run(options: Options) -> Report {
   claim if succeeds {
-    if options.revised is none {
-      day_out_of_days returned result
-    } else {
-      reshuffle returned result
+    match (options.cost, options.revised) {
+      (false, none) => day_out_of_days returned result
+      (false, some(_)) => reshuffle returned result
+      (true, none) => cast_cost returned result
+      (true, some(_)) => reshuffle_cost returned result
     }
   }
 
   production = load(options.rules, text => rules.parse(text))
   plan = load(options.schedule, text => schedule_file.parse(text, production))
-  file = options.revised else return day_out_of_days(plan, production)
-  reshuffle(plan, load(file, text => schedule_file.parse(text, production)), production)
+  second = options.revised.map(file => load(file, text => schedule_file.parse(text, production)))
+  match (options.cost, second) {
+    (false, none) => day_out_of_days(plan, production)
+    (false, some(revised)) => reshuffle(plan, revised, production)
+    (true, none) => cast_cost(plan, production)
+    (true, some(revised)) => reshuffle_cost(plan, revised, production)
+  } catch missing_price {
+    fail found_in(options.rules, missing_price)
+  }
 }
 
 fn day_out_of_days(plan: Schedule, production: Rules) -> Report {
@@ -88,6 +102,28 @@ fn reshuffle(plan: Schedule, revised: Schedule, production: Rules) -> Report {
   revised_bookings = booking.book_cast(revised, production)
   sections = [
     changes.report(plan, bookings, revised, revised_bookings),
+    clashes.report("Clashes before", plan, bookings),
+    clashes.report("Clashes now", revised, revised_bookings),
+  ]
+  Report { text: sections.join("\n"), has_clashes: clashes.exist(revised, revised_bookings) }
+}
+
+fn cast_cost(plan: Schedule, production: Rules) -> Report {
+  bookings = booking.book_cast(plan, production)
+  sections = [
+    cost_table.report(bookings, bills.price_cast(plan, bookings, production.prices)),
+    clashes.report("Clashes", plan, bookings),
+  ]
+  Report { text: sections.join("\n"), has_clashes: clashes.exist(plan, bookings) }
+}
+
+fn reshuffle_cost(plan: Schedule, revised: Schedule, production: Rules) -> Report {
+  bookings = booking.book_cast(plan, production)
+  revised_bookings = booking.book_cast(revised, production)
+  before = bills.price_cast(plan, bookings, production.prices)
+  now = bills.price_cast(revised, revised_bookings, production.prices)
+  sections = [
+    cost_table.comparison(bookings, before, now),
     clashes.report("Clashes before", plan, bookings),
     clashes.report("Clashes now", revised, revised_bookings),
   ]

@@ -769,3 +769,252 @@ test "a notice leaves out a travel day that keeps its date" with scenarios {
       """)
   })
 }
+
+const lisbon_rules = """
+  base | London
+  minimum gap | 4 | calendar days
+  cast | 1 | Mara
+  keep | 1
+  cast | 2 | Tomas
+  unavailable | 2 | 2027-03-10..2027-03-12 | wedding
+  cast | 3 | Ines | Lisbon
+  cast | 4 | Porter
+  cast | 5 | Nurse
+  rate | 1 | 1000 | 4000
+  rate | 2 | 450 | 1800
+  rate | 3 | 600
+  rate | 4 | 200
+  hold pay | 50
+  travel pay | 75
+  per diem | Lisbon | 65.50
+  fare | London | Lisbon | 220
+  """
+
+const lisbon_schedule = """
+  day | 2027-03-01
+  scene | 1 | 1 | 1, 2, 4
+  day
+  scene | 2 | 1 | 1, 2
+  day
+  scene | 3 | 1 | 1
+  day
+  scene | 4 | 1 | 1, 4
+  move |  | Lisbon
+  off
+  off
+  day
+  scene | 5 | 1 | 2, 3
+  day
+  scene | 6 | 1 | 1, 3
+  """
+
+test "--cost prices each performer, and adds up each column" with scenarios {
+  with_files(() => {
+    write_file("priced", lisbon_rules)
+    write_file("lisbon", lisbon_schedule)
+    expect run_command("--cost priced lisbon") == CommandResult {
+      stdout: """
+        Cast      Paid      Fees  Nights  Per diem  Trips   Fares     Total
+        1 Mara       8   6250.00       5    327.50      2  440.00   7017.50
+        2 Tomas      5   2025.00       2    131.00      2  440.00   2596.00
+        3 Ines       2   1200.00       0      0.00      0    0.00   1200.00
+        4 Porter     4    600.00       0      0.00      0    0.00    600.00
+        5 Nurse      0      0.00       0      0.00      0    0.00      0.00
+        Total       19  10075.00       7    458.50      4  880.00  11413.50
+
+        Clashes: none.
+
+        """,
+    }
+  })
+}
+
+test "--cost prices a reshuffle, and still reports its clashes" with scenarios {
+  with_files(() => {
+    write_file("priced", lisbon_rules)
+    write_file("lisbon", lisbon_schedule)
+    write_file(
+      "revised",
+      """
+        day | 2027-03-01
+        scene | 1 | 1 | 1, 2, 4
+        day
+        scene | 4 | 1 | 1, 4
+        day
+        scene | 3 | 1 | 1
+        day
+        scene | 2 | 1 | 1, 2
+        move |  | Lisbon
+        off
+        off
+        day
+        scene | 6 | 1 | 1, 3
+        day
+        scene | 5 | 1 | 2, 3
+        """,
+    )
+    expect run_command("--cost priced lisbon revised") == CommandResult {
+      exit_code: 1,
+      stdout: """
+        Cast        Before       Now     Fees  Per diem  Fares   Change
+        1 Mara     7017.50   6452.00  -500.00    -65.50   0.00  -565.50
+        2 Tomas    2596.00   3467.50  +675.00   +196.50   0.00  +871.50
+        3 Ines     1200.00   1200.00     0.00      0.00   0.00     0.00
+        4 Porter    600.00    400.00  -200.00      0.00   0.00  -200.00
+        5 Nurse       0.00      0.00     0.00      0.00   0.00     0.00
+        Total     11413.50  11519.50   -25.00   +131.00   0.00  +106.00
+
+        Clashes before: none.
+
+        Clashes now: 1
+          2 Tomas: travel on Wed 2027-03-10, but unavailable (wedding)
+
+        """,
+    }
+  })
+}
+
+test "a week starts where it saves the most, and each hold is rounded" with scenarios {
+  with_files(() => {
+    write_file(
+      "priced",
+      """
+        base | London
+        minimum gap | 2 | calendar days
+        cast | 1 | Ann
+        cast | 2 | Bo
+        keep | 2
+        cast | 3 | Cy
+        cast | 4 | Di
+        rate | 1 | 100 | 350
+        rate | 2 | 100.01
+        rate | 3 | 100 | 250
+        rate | 4 | 100 | 250
+        hold pay | 50
+        """,
+    )
+    write_file(
+      "shoot",
+      """
+        day | 2027-03-01
+        scene | 1 | 1 | 1, 2
+        day
+        day
+        scene | 3 | 1 | 3, 4
+        day
+        scene | 4 | 1 | 3, 4
+        day
+        scene | 5 | 1 | 1
+        day
+        scene | 6 | 1 | 1
+        day
+        scene | 7 | 1 | 1
+        day
+        scene | 8 | 1 | 1, 2
+        day
+        scene | 9 | 1 | 1, 3
+        day
+        scene | 10 | 1 | 1, 4
+        day
+        scene | 11 | 1 | 1
+        """,
+    )
+    expect run_command("--cost priced shoot") == CommandResult {
+      stdout: """
+        Cast   Paid     Fees  Nights  Per diem  Trips  Fares    Total
+        1 Ann     8   450.00       0      0.00      0   0.00   450.00
+        2 Bo      8   500.08       0      0.00      0   0.00   500.08
+        3 Cy      3   250.00       0      0.00      0   0.00   250.00
+        4 Di      3   300.00       0      0.00      0   0.00   300.00
+        Total    22  1500.08       0      0.00      0   0.00  1500.08
+
+        Clashes: none.
+
+        """,
+    }
+  })
+}
+
+test "nights and trips follow the performer, and not the company" with scenarios {
+  with_files(() => {
+    write_file(
+      "priced",
+      """
+        base | London
+        minimum gap | 9 | calendar days
+        days off | paid
+        cast | 1 | Ann
+        cast | 2 | Bo | oslo
+        rate | 1 | 100
+        rate | 2 | 200
+        hold pay | 0
+        per diem | LONDON | 90
+        per diem | Rome | 50
+        per diem | Oslo | 80
+        fare | London | Rome | 150
+        fare | Oslo | Rome | 300
+        fare | London | Oslo | 120
+        """,
+    )
+    write_file(
+      "shoot",
+      """
+        day | 2027-03-01
+        scene | 1 | 1 | 2
+        move |  | Rome
+        day
+        scene | 2 | 1 | 1
+        move |  | Paris
+        day
+        off
+        move |  | Oslo
+        day
+        scene | 4 | 1 | 1, 2
+        """,
+    )
+    expect run_command("--cost priced shoot") == CommandResult {
+      stdout: """
+        Cast   Paid     Fees  Nights  Per diem  Trips   Fares    Total
+        1 Ann     8   500.00       7    410.00      3  570.00  1480.00
+        2 Bo      9   800.00       7    630.00      2  240.00  1670.00
+        Total    17  1300.00      14   1040.00      5  810.00  3150.00
+
+        Clashes: none.
+
+        """,
+    }
+  })
+}
+
+test "a price that either schedule lacks is named, and nothing else is printed" with scenarios {
+  with_files(() => {
+    ann = "base | London\nminimum gap | 4 | calendar days\ncast | 1 | Ann | Londn\n"
+    write_file("tuesday", "day | 2027-03-02\nscene | 1 | 1 | 1\n")
+    write_file("idle", "day | 2027-03-02\n")
+    command = "--cost priced {each("tuesday", "tuesday idle", "idle tuesday")}"
+    (rate, per_diem, fare) =
+      ("rate | 1 | 100\n", "per diem | London | 90\n", "fare | London | Londn | 5\n")
+
+    write_file("priced", ann + rate + per_diem)
+    expect run_command(command) == refused("priced: there's no fare between Londn and London")
+    write_file("priced", ann + rate + fare)
+    expect run_command(command) == refused("priced: there's no per diem for London")
+    write_file("priced", ann + per_diem + fare)
+    expect run_command(command) == refused("priced: there's no rate for 1 Ann")
+    expect run_command("--cost priced idle").exit_code == 0
+  })
+}
+
+test "with no cast, --cost has only its totals" with scenarios {
+  with_files(() => {
+    write_file("nobody", "base | London\nminimum gap | 4 | calendar days")
+    write_file("idle", "day | 2027-03-02\n")
+    expect run_command("nobody idle --cost").stdout == """
+      Cast   Paid  Fees  Nights  Per diem  Trips  Fares  Total
+      Total     0  0.00       0      0.00      0   0.00   0.00
+
+      Clashes: none.
+
+      """
+  })
+}

@@ -21,3 +21,8 @@ pub fn show(cents: Cents) -> Text {
 
   "{cents / 100}.{Int(cents % 100).zero_pad(2)}"
 }
+
+pub fn show_change(cents: Cents) -> Text {
+  sign = if cents > 0 { "+" } else if cents < 0 { "-" } else { "" }
+  "{sign}{show(cents.abs())}"
+}

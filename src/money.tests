@@ -24,3 +24,7 @@ test "an amount is written with two decimals and no separators" {
 test "an amount reads back as it's written" (amount: Amount) {
   expect parse(show(amount)) == amount
 }
+
+test "a change has a sign, unless there's none" {
+  expect [-105, -5, 0, 5].map(cents => show_change(cents)) == ["-1.05", "-0.05", "0.00", "+0.05"]
+}
