@@ -2,7 +2,7 @@
 import random
 import zone
 import server/scenarios { CommandResult, run_command, write_file }
-import ./model { Offset, Shoot, Step, Strip, Terms }
+import ./model { Offset, Shoot, Step, Strip, Tariff, Terms }
 
 const rules_text = """
   base | London
@@ -383,6 +383,91 @@ test "reshuffles of long, sparse schedules match a plain model" {
 
   // This would show little unless it were often nobody, often one of them and often both.
   expect runs_by_number_told.all(runs => runs >= 100)
+}
+
+// Returns the figures for each performer, and then their totals.
+fn expected_bills(terms: Terms, tariff: Tariff, shoot: Shoot) -> List<List<Int>> {
+  (ann, bo) = (shoot.bill(terms, tariff, 0), shoot.bill(terms, tariff, 1))
+  [ann, bo, List.filled_by(ann.size, at => ann[at] + bo[at])]
+}
+
+fn expected_change(cents: Int) -> Text {
+  if cents == 0 { return "0.00" }
+  if cents > 0 { "+{model.show_cents(cents)}" } else { "-{model.show_cents(-cents)}" }
+}
+
+// Returns the table's rows, without its heading, and with one space between cells.
+fn printed_rows(report: Report) -> List<Text> {
+  report.text.cut_text("\n\n").0.lines()[1..].map(line => line.words().list().join(" "))
+}
+
+// Returns how many performers had something to pay for, and weren't told of the change.
+fn check_cost(terms: Terms, tariff: Tariff, shoot: Shoot, change: Edit) -> Int {
+  revised = edited(shoot, change)
+  (before, now) = (expected_bills(terms, tariff, shoot), expected_bills(terms, tariff, revised))
+  var rows = List<Text>(), compared_rows = List<Text>()
+  for who, title in model.names + ["Total"] {
+    (had, has) = (before[who], now[who])
+    cells =
+      List.filled_by(7, at => if at is 0 | 2 | 4 { "{had[at]}" } else { model.show_cents(had[at]) })
+    rows.push("{title} {cells.join(" ")}")
+    changes = [1, 3, 5, 6].map(at => expected_change(has[at] - had[at])).join(" ")
+    compared_rows.push("{title} {model.show_cents(had[6])} {model.show_cents(has[6])} {changes}")
+  }
+
+  production = rules.parse(terms.file() + tariff.file())
+  plan = schedule_file.parse(shoot.file(), production)
+  new_plan = schedule_file.parse(revised.file(), production)
+  (single, compared) = (cast_cost(plan, production), reshuffle_cost(plan, new_plan, production))
+  expect printed_rows(single) == rows
+  expect printed_rows(compared) == compared_rows
+
+  notices = reshuffle(plan, new_plan, production)
+  check_same_clashes(single, day_out_of_days(plan, production))
+  check_same_clashes(compared, notices)
+
+  var left_in_peace = 0
+  for who, name in model.names {
+    if notices.text.lines()[0].contains(name) { continue }
+    expect printed_rows(compared)[who].ends_with(" 0.00 0.00 0.00 0.00")
+    if before[who][6] > 0 { left_in_peace += 1 }
+  }
+
+  left_in_peace
+}
+
+fn check_same_clashes(priced: Report, plain: Report) {
+  expect priced.text.cut_text("\n\nClashes").1 == plain.text.cut_text("\n\nClashes").1
+  expect priced.has_clashes == plain.has_clashes
+}
+
+test "prices match a plain model" (terms: Terms, tariff: Tariff, shoot: ShortShoot, change: Edit) {
+  _ = check_cost(terms, tariff, shoot, change)
+}
+
+test "prices of long, sparse schedules match a plain model" {
+  var rng = random.new(3), left_in_peace = 0
+  for _ in 0..500 {
+    (terms, tariff) = (model.random_terms(edit rng), model.random_tariff(edit rng))
+    shoot = model.random_shoot(edit rng)
+    left_in_peace += check_cost(terms, tariff, shoot, random_edit(edit rng))
+  }
+
+  expect left_in_peace >= 200
+}
+
+test "damaged prices are refused or charged, and never panic" (position: u16, new_char: Char?) {
+  damage = if new_char is some(char) { "{char}" } else { "" }
+  at = Int(position) % lisbon_rules.size
+  damaged = "{lisbon_rules[..at]}{damage}{lisbon_rules[at + 1..]}"
+  production = rules.parse(damaged) catch _ { return }
+  plan = schedule_file.parse(lisbon_schedule, production) catch _ { return }
+  report = cast_cost(plan, production) catch mistake {
+    expect mistake.message.starts_with("there's no ")
+    return
+  }
+
+  expect report.text.contains("Clashes")
 }
 
 test "damaged input is refused or read, and never panics" (

@@ -234,6 +234,98 @@ pub fn Shoot.wording(self, terms: Terms, who: Int, day: Int) -> Text {
   if is_released { "released" } else { "free" }
 }
 
+pub type Cents = Int where 0 <= it <= 999_999_999
+pub type Percent = Int where 0 <= it <= 100
+
+// Each performer has a rate. Each town has a per diem, and a fare for the trip between the other
+// two.
+pub data Tariff {
+  daily: [Cents; 2],
+  weekly: [Cents?; 2],
+  hold_pay: Percent,
+  travel_pay: Percent,
+  per_diems: [Cents; 3],
+  fares: [Cents; 3],
+}
+
+pub fn show_cents(cents: Int) -> Text {
+  digits = cents.zero_pad(3)
+  "{digits[..digits.size - 2]}.{digits[digits.size - 2..]}"
+}
+
+pub fn Tariff.file(self) -> Text {
+  var text = "hold pay | {@hold_pay}\ntravel pay | {@travel_pay}\n"
+  for who in 0..2 {
+    weekly = @weekly[who].map(cents => show_cents(cents)) else ""
+    text.add("rate | {who + 1} | {show_cents(@daily[who])} | {weekly}\n")
+  }
+
+  for at, town in Town.all {
+    others = Town.all.filter(other => other != town).map(other => other.name.upper_ascii())
+    text.add("per diem | {town.name} | {show_cents(@per_diems[at])}\n")
+    text.add("fare | {others.join(" | ")} | {show_cents(@fares[at])}\n")
+  }
+
+  text
+}
+
+// Tries both ways of paying for the first of these days, and then for whatever that leaves.
+fn Tariff.fees(self, who: Int, paid: [(Int, Text)]) -> Int {
+  (first, what) = paid.first() else return 0
+  percent = match what {
+    "hold" => @hold_pay
+    "travel" => @travel_pay
+    else => 100
+  }
+
+  single = @daily[who].mul_div(percent, 100, :half_up) else panic("it's at most the day rate")
+  singly = single + @fees(who, paid[1..])
+  weekly = @weekly[who] else return singly
+  min(singly, weekly + @fees(who, paid.filter(((day, _)) => day > first + 6)))
+}
+
+// Returns the figures in a performer's row: paid days, fees, nights, per diem, trips, fares and
+// total.
+pub fn Shoot.bill(self, terms: Terms, tariff: Tariff, who: Int) -> List<Int> {
+  var paid = List<(Int, Text)>(), nights = List<Int>(), trips = List<Int>()
+  var morning = terms.actor(who).home
+  for day in 0..@end() {
+    if @booking(terms, who, day) is some(what) { paid.push((day, what)) }
+    evening = @whereabouts(terms, who, day + 1)
+    if evening != terms.actor(who).home { nights.push(tariff.per_diems[Int(evening)]) }
+    if evening != morning { trips.push(tariff.fares[3 - Int(morning) - Int(evening)]) }
+    morning = evening
+  }
+
+  fees = tariff.fees(who, paid)
+  total = fees + nights.sum() + trips.sum()
+  [paid.size, fees, nights.size, nights.sum(), trips.size, trips.sum(), total]
+}
+
+// A week costs up to seven days' pay, so that it's sometimes worth it and sometimes not.
+pub fn random_tariff(edit rng: random.Rng) -> Tariff {
+  var tariff = Tariff {
+    daily: [0; 2],
+    weekly: [none; 2],
+    hold_pay: rng.below(101),
+    travel_pay: rng.below(101),
+    per_diems: [0; 3],
+    fares: [0; 3],
+  }
+
+  for who in 0..2 {
+    tariff.daily[who] = rng.below(100_000)
+    if rng.below(4) > 0 { tariff.weekly[who] = rng.below(7 * tariff.daily[who] + 1) }
+  }
+
+  for town in 0..3 {
+    tariff.per_diems[town] = rng.below(10_000)
+    tariff.fares[town] = rng.below(10_000)
+  }
+
+  tariff
+}
+
 fn random_actor(edit rng: random.Rng) -> Actor {
   Actor {
     home: Town.all[rng.below(3)],

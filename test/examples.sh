@@ -24,6 +24,12 @@ run 0 "$examples/rules.txt" "$examples/schedule.txt" "$examples/revised.txt"
 has_line 'Must be told: 1 Mara, 2 Tomas, 3 Ines'
 has_line 'Clashes now: none.'
 
+run 1 --cost "$examples/rules.txt" "$examples/schedule.txt"
+has_line 'Total       18  9575.00       6    393.00      4  880.00  10848.00'
+
+run 0 --cost "$examples/rules.txt" "$examples/schedule.txt" "$examples/revised.txt"
+has_line 'Total     10848.00  11413.50  +500.00    +65.50   0.00  +565.50'
+
 run 2 "$examples/schedule.txt" "$examples/rules.txt"
 [ ! -s out ]
 

@@ -27,6 +27,23 @@ grep -qxF 'Shoot days: 10000. Scenes: 100000. Pages: 37500.' out
 "$PROGRAM" rules before after > out
 [ "$(head -n 1 out)" = 'Must be told: 1 Actor, 1000 Actor' ]
 
+# Everyone lives in Rome, so each work day brings two trips and two nights, and one week covers it.
+awk 'BEGIN {
+  print "base | London\nminimum gap | 10 | shoot days"
+  print "per diem | London | 10\nfare | London | Rome | 0.50"
+  for (number = 1; number <= 1000; number++) {
+    print "cast | " number " | Actor | Rome\nrate | " number " | 100 | 250"
+  }
+}' > rules
+has_row() { tr -s ' ' < out | grep -qxF -- "$1"; }
+
+"$PROGRAM" --cost rules before > out
+has_row 'Total 300000 25000000.00 200000 2000000.00 200000 100000.00 27100000.00'
+
+"$PROGRAM" --cost rules before after > out
+has_row '1 Actor 27100.00 27371.00 +250.00 +20.00 +1.00 +271.00'
+has_row 'Total 27100000.00 27100000.00 0.00 0.00 0.00 0.00'
+
 # One hold of 400,000 days off, half at home and half in Rome, for someone who's never available.
 # It would be slow to look through the whole hold for each of its days.
 printf 'base | London\nminimum gap | 1 | shoot days\ncast | 1 | Ann\n' > rules
@@ -42,3 +59,10 @@ code=0
 [ "$code" = 1 ]
 grep -qxF 'Clashes: 200004' out
 [ "$(grep -c '^  1 Ann: day off in Rome on ' out)" = 200000 ]
+
+# Her night is in Rome from the move until she finishes. Three weeks cover her four paid days.
+printf 'rate | 1 | 9999999.99 | 1\nper diem | Rome | 9999999.99\nfare | Rome | London | 1\n' >> rules
+code=0
+"$PROGRAM" --cost rules hold > out || code=$?
+[ "$code" = 1 ]
+has_row '1 Ann 4 3.00 200002 2000019997999.98 2 2.00 2000019998004.98'
