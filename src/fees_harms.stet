@@ -1,0 +1,92 @@
+// What must never happen to a performer's fees: a day that's left out or paid twice, or a cheaper
+// choice of weeks. These claims say nothing of how the weeks are chosen.
+import ./booking { Status }
+import ./fees
+import ./fees_spec { cost_with, is_covered, least_until, left_over, singles_due }
+import ./prices { Prices, Rate }
+
+// No weeks, on any dates and in any number, give lower fees.
+pub proof fn no_weeks_are_cheaper(statuses: [Status], rate: Rate, given: Prices, weeks: [Int]) {
+  claim if rate.weekly is some(weekly) {
+    fees.total(statuses, rate, given)
+      <= cost_with(singles_due(statuses, rate, given), weekly, weeks)
+  }
+
+  if rate.weekly is some(weekly) {
+    is_least(singles_due(statuses, rate, given), weekly, weeks, statuses.size)
+  }
+}
+
+// The fees are those of some weeks that don't overlap, and of each other day singly.
+pub proof fn pays_each_day_once(statuses: [Status], rate: Rate, given: Prices) {
+  claim if rate.weekly is some(weekly) {
+    singles = singles_due(statuses, rate, given)
+    weeks = best_weeks(singles, weekly, statuses.size)
+    are_apart(weeks) and fees.total(statuses, rate, given) == cost_with(singles, weekly, weeks)
+  } else {
+    fees.total(statuses, rate, given) == singles_due(statuses, rate, given).sum()
+  }
+
+  if rate.weekly is some(weekly) {
+    is_reached(singles_due(statuses, rate, given), weekly, statuses.size)
+  }
+}
+
+spec fn are_apart(weeks: [Int]) -> Bool {
+  every at in 1..weeks.size { weeks[at - 1] + 7 <= weeks[at] }
+}
+
+// The rest are steps in those two proofs.
+
+spec fn best_weeks(singles: [Int], weekly: Int, end: Int) -> [Int] {
+  claim every start in result { start + 7 <= end }
+  claim are_apart(result)
+  decreases max(end, 0)
+
+  if end <= 0 { return [] }
+  if least_until(singles, weekly, end) == least_until(singles, weekly, end - 7) + weekly {
+    best_weeks(singles, weekly, end - 7) + [end - 7]
+  } else {
+    best_weeks(singles, weekly, end - 1)
+  }
+}
+
+proof fn is_reached(singles: [Int], weekly: Int, end: Int) {
+  claim least_until(singles, weekly, end)
+    == best_weeks(singles, weekly, end).size * weekly
+      + left_over(singles, best_weeks(singles, weekly, end), end)
+  decreases max(end, 0)
+
+  if end <= 0 { return }
+  spec weeks = best_weeks(singles, weekly, end)
+  if least_until(singles, weekly, end) == least_until(singles, weekly, end - 7) + weekly {
+    is_reached(singles, weekly, end - 7)
+    spec earlier = best_weeks(singles, weekly, end - 7)
+    prove weeks == earlier + [end - 7]
+    prove every at in 0..end - 7 { is_covered(weeks, at) == is_covered(earlier, at) }
+    prove every at in end - 7..end { is_covered(weeks, at) }
+    prove left_over(singles, weeks, end - 7) == left_over(singles, earlier, end - 7)
+    prove left_over(singles, weeks, end) == left_over(singles, weeks, end - 7)
+  } else {
+    is_reached(singles, weekly, end - 1)
+    prove not is_covered(weeks, end - 1)
+  }
+}
+
+// If a week covers the last date, the other weeks have to do for the dates before the last seven.
+proof fn is_least(singles: [Int], weekly: Int, weeks: [Int], end: Int) {
+  require weekly >= 0, every single in singles { single >= 0 }
+  claim least_until(singles, weekly, end) <= weeks.size * weekly + left_over(singles, weeks, end)
+  decreases max(end, 0)
+
+  if end <= 0 { return }
+  if weeks.find_where(start => start <= end - 1 <= start + 6) is some(last) {
+    spec others = weeks.without(last)
+    is_least(singles, weekly, others, end - 7)
+    prove every at in 0..end - 7 { is_covered(weeks, at) == is_covered(others, at) }
+    prove left_over(singles, others, end - 7) == left_over(singles, weeks, end - 7)
+    prove left_over(singles, weeks, end - 7) <= left_over(singles, weeks, end)
+  } else {
+    is_least(singles, weekly, weeks, end - 1)
+  }
+}
