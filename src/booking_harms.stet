@@ -9,16 +9,16 @@ import ./schedule { Day, Schedule }
 import ./schedule_spec
 
 // A performer is at home on these days, which include those before and after the schedule.
-spec fn is_free(statuses: [Status], at: Int) -> Bool {
+pub spec fn is_free(statuses: [Status], at: Int) -> Bool {
   not 0 <= at < statuses.size or statuses[at] is :outside | :released
 }
 
 // They have to be in a given place on those days and on work days, but not while held or traveling.
-spec fn has_place(statuses: [Status], at: Int) -> Bool {
+pub spec fn has_place(statuses: [Status], at: Int) -> Bool {
   is_free(statuses, at) or statuses[at] == :work
 }
 
-spec fn place_on(statuses: [Status], days: [Day], performer: Performer, at: Int) -> Text {
+pub spec fn place_on(statuses: [Status], days: [Day], performer: Performer, at: Int) -> Text {
   if statuses.get(at) == :work and days.get(at) is some(day) {
     day.place.key
   } else {

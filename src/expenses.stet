@@ -1,5 +1,8 @@
 // Follows a performer from home and back, and prices their trips and their nights away.
 import ./booking { Booking }
+import ./expenses_spec {
+  fares_until, has_prices, night_place, nights_until, per_diem_until, trip_end, trips_until,
+}
 import ./places { Place }
 import ./prices { Prices }
 import ./schedule { Schedule }
@@ -7,11 +10,31 @@ import ./schedule { Schedule }
 // `per_diem` and `fares` are in cents.
 pub data Expenses { nights: Int = 0, per_diem: Int = 0, trips: Int = 0, fares: Int = 0 }
 
+// Each night away and each trip before `end` is counted once, and charged once at its own price.
+pub spec fn adds_up(
+  spent: Expenses,
+  plan: Schedule,
+  booked: Booking,
+  given: Prices,
+  end: Int,
+) -> Bool {
+  spent.nights == nights_until(plan, booked, end)
+    and spent.per_diem == per_diem_until(plan, booked, given, end)
+    and spent.trips == trips_until(booked, end)
+    and spent.fares == fares_until(plan, booked, given, end)
+}
+
 // Fails if a fare or a per diem is needed and isn't given.
 pub fn total(plan: Schedule, booked: Booking, given: Prices) -> Expenses {
+  claim succeeds == has_prices(plan, booked, given, booked.statuses.size)
+  claim if succeeds { adds_up(result, plan, booked, given, booked.statuses.size) }
+
   home = booked.performer.home
   var spent = Expenses {}, place = copy home
   for at, status in booked.statuses {
+    invariant place.key == night_place(plan, booked, at - 1)
+    invariant has_prices(plan, booked, given, at) and adds_up(spent, plan, booked, given, at)
+
     if status == :travel {
       arrival = destination(plan, booked, at)
       spent.trips += 1
@@ -30,6 +53,8 @@ pub fn total(plan: Schedule, booked: Booking, given: Prices) -> Expenses {
 
 // Only the trip after a drop or a finish is followed by a free day, or by no day at all.
 fn destination(plan: Schedule, booked: Booking, at: Size) -> Place {
+  claim result.key == trip_end(plan, booked, at)
+
   later = booked.statuses[at + 1..]
   if later.first() is none | some(:released | :outside) { return booked.performer.home }
   wait = later.find(:work) else panic("any other trip leads to a work day")

@@ -1,0 +1,114 @@
+// What must never happen to a performer's trips and nights: a night that's charged in a place where
+// they can't be, or left out when they're on location, or a trip that goes nowhere.
+import ./booking { Booking, book }
+import ./booking_harms { can_get_there, has_place, is_free, place_on, travels_between }
+import ./booking_spec { earns_release, follows_rules, has_scene, is_gap }
+import ./expenses_spec { is_trip, night_place, trip_end }
+import ./rules { Performer, Policy }
+import ./schedule { Day, Schedule }
+
+// The performer works on this day, and is then released, or never works again.
+spec fn is_drop_or_finish(days: [Day], at: Int, performer: Performer, policy: Policy) -> Bool {
+  if not (days.get(at) is some(day) and has_scene(day, performer)) { return false }
+  wait = days[at + 1..].find_where(later => has_scene(later, performer)) else return true
+  earns_release(days, at, at + 1 + wait, performer, policy)
+}
+
+// The trip after a drop or a finish goes home. Any other goes straight to the next work day's
+// place.
+pub proof fn goes_home_or_to_work(plan: Schedule, booked: Booking, policy: Policy, at: Int) {
+  require booked.statuses == book(plan, booked.performer, policy), is_trip(booked, at)
+  claim if is_drop_or_finish(plan.days, at - 1, booked.performer, policy) {
+    is_free(booked.statuses, at + 1) and trip_end(plan, booked, at) == booked.performer.home.key
+  } else {
+    booked.statuses[at + 1..].find(:work) is some(wait)
+      and trip_end(plan, booked, at) == plan.days[at + 1 + wait].place.key
+      and every between in at + 1..at + 1 + wait { booked.statuses[between] is :hold | :rest }
+  }
+
+  spec performer = booked.performer
+  spec earlier = plan.days[..at].find_last_where(day => has_scene(day, performer))
+  spec later = plan.days[at + 1..].find_where(day => has_scene(day, performer))
+  prove booked.statuses[at + 1..].find(:work) == later
+  if earlier is some(previous) and later is some(wait) {
+    prove is_gap(plan.days, previous, at + 1 + wait, performer)
+    prove follows_rules(booked.statuses, plan.days, previous, at + 1 + wait, performer, policy)
+    prove plan.days[at..].find_where(day => has_scene(day, performer)) == wait + 1
+  }
+}
+
+// A work day's night is spent where the work is. A night before the start, after the finish or in a
+// release is spent at home.
+pub proof fn sleeps_at_work_or_home(plan: Schedule, booked: Booking, policy: Policy, at: Int) {
+  require booked.statuses == book(plan, booked.performer, policy), has_place(booked.statuses, at)
+  claim night_place(plan, booked, at) == place_on(booked.statuses, plan.days, booked.performer, at)
+
+  if at < 0 { return }
+  spec trip = last_trip(booked, at)
+  stays_put(plan, booked, trip, at)
+  if trip < 0 {
+    can_get_there(plan, booked.performer, policy, booked.statuses, -1, at)
+  } else {
+    leads_to(plan, booked, policy, trip, at)
+  }
+}
+
+// No trip is from a place to itself, so every fare that's asked for can be given.
+pub proof fn goes_somewhere(plan: Schedule, booked: Booking, policy: Policy, at: Int) {
+  require booked.statuses == book(plan, booked.performer, policy), is_trip(booked, at)
+  claim night_place(plan, booked, at - 1) != night_place(plan, booked, at)
+
+  goes_home_or_to_work(plan, booked, policy, at)
+  spec performer = booked.performer
+  spec earlier = plan.days[..at].find_last_where(day => has_scene(day, performer))
+  spec later = plan.days[at + 1..].find_where(day => has_scene(day, performer))
+  prove booked.statuses[at + 1..].find(:work) == later
+  if earlier is some(previous) and later is some(wait) {
+    spec next = at + 1 + wait
+    prove is_gap(plan.days, previous, next, performer)
+    prove follows_rules(booked.statuses, plan.days, previous, next, performer, policy)
+    if earns_release(plan.days, previous, next, performer, policy) {
+      sleeps_at_work_or_home(plan, booked, policy, at - 1)
+    } else {
+      sleeps_at_work_or_home(plan, booked, policy, previous)
+      stays_put(plan, booked, previous, at - 1)
+    }
+  } else {
+    sleeps_at_work_or_home(plan, booked, policy, at - 1)
+  }
+}
+
+// The rest are steps in those proofs.
+
+// A trip ends where the performer has to be on any day that comes before their next trip.
+pub proof fn leads_to(plan: Schedule, booked: Booking, policy: Policy, trip: Int, at: Int) {
+  require booked.statuses == book(plan, booked.performer, policy), is_trip(booked, trip)
+  require trip < at, has_place(booked.statuses, at), not travels_between(booked.statuses, trip, at)
+  claim trip_end(plan, booked, trip) == place_on(booked.statuses, plan.days, booked.performer, at)
+
+  goes_home_or_to_work(plan, booked, policy, trip)
+  spec wait = if is_free(booked.statuses, trip + 1) {
+    0
+  } else {
+    booked.statuses[trip + 1..].find(:work) else 0
+  }
+
+  can_get_there(plan, booked.performer, policy, booked.statuses, trip + 1 + wait, at)
+}
+
+// Returns -1 if there has been no trip by this day.
+spec fn last_trip(booked: Booking, at: Int) -> Int {
+  claim result == -1 or result <= at and is_trip(booked, result)
+  claim every since in result + 1..at + 1 { not is_trip(booked, since) }
+  decreases max(at + 1, 0)
+
+  if at < 0 { -1 } else if is_trip(booked, at) { at } else { last_trip(booked, at - 1) }
+}
+
+proof fn stays_put(plan: Schedule, booked: Booking, from: Int, to: Int) {
+  require from <= to, every at in from + 1..to + 1 { not is_trip(booked, at) }
+  claim night_place(plan, booked, to) == night_place(plan, booked, from)
+  decreases to - from
+
+  if from < to { stays_put(plan, booked, from, to - 1) }
+}
