@@ -40,6 +40,7 @@ pub spec fn cost_with(singles: [Int], weekly: Int, weeks: [Int]) -> Int {
 
 // The least that the dates before `end` can cost, as fees_harms proves.
 pub spec fn least_until(singles: [Int], weekly: Int, end: Int) -> Int {
+  claim if weekly >= 0 and singles.all(single => single == 0) { result == 0 }
   decreases max(end, 0)
 
   if end <= 0 { return 0 }

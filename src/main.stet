@@ -109,6 +109,14 @@ fn reshuffle(plan: Schedule, revised: Schedule, production: Rules) -> Report {
 }
 
 fn cast_cost(plan: Schedule, production: Rules) -> Report {
+  claim if succeeds {
+    booked = booking.book_cast(plan, production)
+    costs = bills.price_cast(plan, booked, production.prices)
+    result.text.starts_with(cost_table.report(booked, costs))
+      and result.text.ends_with(clashes.report("Clashes", plan, booked))
+      and result.has_clashes == clashes.has_any(plan, booked)
+  }
+
   bookings = booking.book_cast(plan, production)
   sections = [
     cost_table.report(bookings, bills.price_cast(plan, bookings, production.prices)),
@@ -118,6 +126,17 @@ fn cast_cost(plan: Schedule, production: Rules) -> Report {
 }
 
 fn reshuffle_cost(plan: Schedule, revised: Schedule, production: Rules) -> Report {
+  claim if succeeds {
+    booked = booking.book_cast(plan, production)
+    rebooked = booking.book_cast(revised, production)
+    old_costs = bills.price_cast(plan, booked, production.prices)
+    new_costs = bills.price_cast(revised, rebooked, production.prices)
+    result.text.starts_with(cost_table.comparison(booked, old_costs, new_costs))
+      and result.text.contains(clashes.report("Clashes before", plan, booked))
+      and result.text.ends_with(clashes.report("Clashes now", revised, rebooked))
+      and result.has_clashes == clashes.has_any(revised, rebooked)
+  }
+
   bookings = booking.book_cast(plan, production)
   revised_bookings = booking.book_cast(revised, production)
   before = bills.price_cast(plan, bookings, production.prices)
