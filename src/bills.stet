@@ -21,7 +21,7 @@ pub fn Bill.total(self) -> Cents { @fees + @per_diem + @fares }
 
 // The performer has a rate if they have a paid day, and each of their nights and trips has its
 // price.
-spec fn can_be_priced(plan: Schedule, booked: Booking, given: Prices) -> Bool {
+pub spec fn can_be_priced(plan: Schedule, booked: Booking, given: Prices) -> Bool {
   (given.rates.has(booked.performer.number)
       or booked.statuses.all(status => status is not :work | :hold | :travel))
     and has_prices(plan, booked, given, booked.statuses.size)
