@@ -225,7 +225,6 @@ proof fn fees_alike(before: Booking, after: Booking, rate: Rate, given: Prices, 
   spec was = singles_due(before.statuses, rate, given)
   spec now = singles_due(after.statuses, rate, given)
   spec end = max(old_end, new_end - shift)
-  prove every at in min(0, -shift)..end { (was.get(at) else 0) == (now.get(at + shift) else 0) }
   if rate.weekly is some(weekly) {
     weeks_alike(was, now, weekly, shift, end)
     ends_for_free(was, weekly, end)

@@ -11,7 +11,6 @@ pub fn total(statuses: [Status], rate: Rate, given: Prices) -> Int {
   claim result == fees_due(statuses, rate, given)
 
   singles = statuses.map(status => single_fee(status, rate.daily, given))
-  prove singles == singles_due(statuses, rate, given)
   if rate.weekly is some(weekly) { cheapest(singles, weekly) } else { singles.sum() }
 }
 
@@ -38,6 +37,8 @@ fn cheapest(singles: [Int], weekly: Amount) -> Int {
   var least: List<Int> = [0]
   for at, single in singles {
     invariant least.size == at + 1
+
+    // No entry changes once it's made, whatever days come later.
     invariant every end in 0..at + 1 { least[end] == least_until(singles, weekly, end) }
 
     least.push(min(least[at] + single, least[max(at + 1 - days_in_week, 0)] + weekly))

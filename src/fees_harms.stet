@@ -62,14 +62,11 @@ proof fn is_reached(singles: [Int], weekly: Int, end: Int) {
   if least_until(singles, weekly, end) == least_until(singles, weekly, end - 7) + weekly {
     is_reached(singles, weekly, end - 7)
     spec earlier = best_weeks(singles, weekly, end - 7)
-    prove weeks == earlier + [end - 7]
-    prove every at in 0..end - 7 { is_covered(weeks, at) == is_covered(earlier, at) }
     prove every at in end - 7..end { is_covered(weeks, at) }
     prove left_over(singles, weeks, end - 7) == left_over(singles, earlier, end - 7)
     prove left_over(singles, weeks, end) == left_over(singles, weeks, end - 7)
   } else {
     is_reached(singles, weekly, end - 1)
-    prove not is_covered(weeks, end - 1)
   }
 }
 
@@ -83,9 +80,7 @@ proof fn is_least(singles: [Int], weekly: Int, weeks: [Int], end: Int) {
   if weeks.find_where(start => start <= end - 1 <= start + 6) is some(last) {
     spec others = weeks.without(last)
     is_least(singles, weekly, others, end - 7)
-    prove every at in 0..end - 7 { is_covered(weeks, at) == is_covered(others, at) }
     prove left_over(singles, others, end - 7) == left_over(singles, weeks, end - 7)
-    prove left_over(singles, weeks, end - 7) <= left_over(singles, weeks, end)
   } else {
     is_least(singles, weekly, weeks, end - 1)
   }
