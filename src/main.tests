@@ -1090,6 +1090,35 @@ test "a price that either schedule lacks is named, and nothing else is printed" 
   })
 }
 
+test "a drop and pickup that nobody is told of costs nothing, though the dates covered differ"
+    with scenarios {
+  with_files(() => {
+    write_file(
+      "priced",
+      """
+        base | London
+        minimum gap | 2 | shoot days
+        cast | 1 | Ann | Rome
+        rate | 1 | 100 | 250
+        per diem | London | 90
+        fare | Rome | London | 150
+        """,
+    )
+    (first, second) =
+      ("day | 2027-03-05\nscene | 1 | 1 | 1\nmove | | Rome\n", "day\nscene | 2 | 1 | 1\n")
+    write_file("held", "{first}off\noff\n{second}")
+    write_file("dropped", "day | 2027-03-03\noff\n{first}day\nday\n{second}day\n")
+    expect run_command("priced held").stdout.contains("T       SW      T       /\n")
+    expect run_command("priced dropped").stdout.contains("T       SWD     T\n")
+    expect run_command("priced held dropped").stdout.starts_with("Nobody needs to be told.\n")
+    expect run_command("--cost priced held dropped").stdout.starts_with("""
+      Cast   Before     Now  Fees  Per diem  Fares  Change
+      1 Ann  730.00  730.00  0.00      0.00   0.00    0.00
+
+      """)
+  })
+}
+
 test "with no cast, --cost has only its totals" with scenarios {
   with_files(() => {
     write_file("nobody", "base | London\nminimum gap | 4 | calendar days")
