@@ -33,8 +33,8 @@ then the clashes:
     4 Porter     4   600.00       0      0.00      0    0.00    600.00
     Total       18  9575.00       6    393.00      4  880.00  10848.00
 
-With a second schedule, `--cost` gives each performer's total before and now, and the change in their
-fees, per diem, fares and total.
+With a second schedule, `--cost` gives each performer's total before and now, and the change in
+their fees, per diem, fares and total.
 
 It exits with 0 if there's no clash, 1 if there is one (in the revised schedule, if that's given),
 2 for bad input, whose file and line it names, and 3 if output was lost. A pipe that closes early,
@@ -103,8 +103,8 @@ Days are booked as above, whatever they cost.
   in a row, even across a release. The fees are the cheapest mix of weeks and single days.
 - **Fares.** Everyone starts at home, and each travel day is one trip. The one after a drop or a
   finish goes home, and any other goes straight to where they next work.
-- **Per diem.** Each night away from home costs that place's per diem, whether or not the day is paid.
-  A travel day's night is spent where the trip ends, and so is each night until the next trip.
+- **Per diem.** Each night away from home costs that place's per diem, whether or not the day is
+  paid. A travel day's night is spent where the trip ends, and so is each night until the next trip.
 
 If either schedule needs a rate, a per diem or a fare that isn't given, `--cost` names one that's
 missing, prints nothing else and exits with 2. Someone with no scenes needs no rate.
@@ -147,15 +147,32 @@ program works out. That the right letters, names and numbers are then printed is
 - So a date that gains or loses one of your scenes is always found. If the calendar and your own
   scenes stay as they were, none is, whatever happens to other scenes or to the order within a day.
 
+**Prices**
+- The fees pay for each work, hold and travel day once: singly, rounded as above, or in one of some
+  weeks that don't overlap. No other weeks, on any dates, would cost less.
+- Each travel day is counted and charged as one trip, and each night away as one night, at the fare
+  or per diem for its places. The trip after a drop or a finish goes home, any other goes to the
+  next work, and none goes from a place to itself.
+- A work day's night is spent where the work is. The night of a day that's blank on the chart, as
+  in a release, is spent at home.
+- A schedule is refused a price exactly when it needs a rate, a per diem or a fare that isn't given.
+  Someone with no scenes needs none, and costs nothing.
+- The cast's fees, per diem and fares are the exact sums of each performer's, and the total is the
+  same across as down.
+- If you needn't be told of a reshuffle, every figure in your price stays the same, even if the two
+  schedules cover different dates.
+
 **Only tested**
 - Reading the files: which file is which, and how their text becomes dates, lengths, places, scene
-  numbers, casts and rules. That a sound file is accepted, and that a date in a reason or as a note
-  is refused, are only tested too.
+  numbers, casts, rules and prices. That a sound file is accepted, and that a date in a reason or as
+  a note is refused, are only tested too.
 - What the reports say: the chart, each performer's start, finish, pages and counts of days (`Paid`
   too), who's named as `Must be told`, each notice's dates and each clash's wording.
+- The `--cost` tables: which figure goes in which cell, how it's written, the differences between
+  two schedules and the `Total` row's counts. Also that a missing price is named, and exits with 2.
 - That no other clashes are printed, and that the exit code is 3 only if output was lost.
 
 The tests use examples, damaged input and a schedule of 100,000 scenes. They also compare the
-reports with a separate plain model, on generated schedules for two performers. Those have several
-scenes a day and split scenes, and are reshuffled by moving, recasting, resizing, cutting and
-reordering them.
+reports and prices with a separate plain model, on generated schedules for two performers. Those
+have several scenes a day and split scenes, and are reshuffled by moving, recasting, resizing,
+cutting and reordering them.
