@@ -1,7 +1,13 @@
 # Notes
 
 ## Open questions about the spec
-None.
+- **May an own gap release someone for less than the production's minimum?** The ticket for
+  `own gap` releases a performer for any gap that meets their own. SPEC.md and rule 2 forbid a
+  release below the production's minimum, and the ticket doesn't mention that. So for now a release
+  has to meet both. With `minimum gap | 4 | calendar days` and `own gap | 2 | 2 | calendar days`,
+  performer 2 is still held, and paid, through three free days. It can also happen when the own gap
+  is the larger number: 10 calendar days may have fewer than 8 shoot days. If the contract should
+  replace the minimum, SPEC.md and rule 2 have to change.
 
 ## Rules that must always hold
 1. I'm down to work on every day that has one of my scenes, and on no other.
@@ -18,9 +24,14 @@ None.
    to the cent. A price that's needed and isn't given is never taken as zero.
 9. No other choice of weeks would give a performer lower fees.
 10. If I needn't be told of a reshuffle, my price doesn't change.
+11. I'm never released for a gap that's shorter than my own gap.
+12. My own gap changes nobody else's days or price.
 
 ## Other rules that a user would notice
-- A gap that meets the minimum always releases someone who isn't kept. There's no cap on releases.
+- A gap that meets the minimum, and their own gap if they have one, always releases someone who isn't
+  kept. Each is counted in its own unit. There's no cap on releases.
+- An own gap that's shorter than the minimum is accepted. Either is refused if its number of days is
+  too large to count, which takes at least 19 digits.
 - Start and Finish in the totals are the first and last work days, and not the travel around them.
 - The chart shows the day before or after the schedule, as a day off, only if someone travels on it.
 - A week's chart leaves out anyone with nothing that week. The totals list the whole cast.
