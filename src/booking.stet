@@ -2,7 +2,7 @@
 import ./booking_spec {
   due_in_gap, due_outside, earns_release, follows_rules, has_scene, is_gap, stay_on,
 }
-import ./rules { Performer, Policy, Rules }
+import ./rules { Minimum, Performer, Policy, Rules }
 import ./schedule { Day, Schedule }
 import ./schedule_spec
 
@@ -142,7 +142,9 @@ fn plan_gap(days: [Day], previous: Size, next: Size, performer: Performer, polic
   free_start = if is_away(days[previous], performer) { previous + 2 } else { previous + 1 }
   free_end = if is_away(days[next], performer) { next - 1 } else { next }
   has_free_days = free_start < free_end
-  if not performer.is_kept and has_free_days and meets_minimum(days[free_start..free_end], policy) {
+  if not performer.is_kept
+      and has_free_days
+      and meets(days[free_start..free_end], policy.minimum_gap) {
     return :released(free_start, free_end)
   }
 
@@ -164,13 +166,13 @@ fn Gap.status(self, days: [Day], at: Size, policy: Policy) -> Status {
 
 pub fn is_away(day: Day, performer: Performer) -> Bool { day.place.key != performer.home.key }
 
-fn meets_minimum(free_days: [Day], policy: Policy) -> Bool {
-  length = match policy.gap_unit {
+fn meets(free_days: [Day], minimum: Minimum) -> Bool {
+  length = match minimum.unit {
     :calendar_days => free_days.size
     :shoot_days => free_days.count(day => day.kind == :shoot)
   }
 
-  length >= policy.minimum_gap
+  length >= minimum.length
 }
 
 // A performer stays in the place of one work day until the next, or until they travel to it. Given

@@ -71,13 +71,15 @@ pub proof fn is_paid_or_free(
   require follows_rules(statuses, days, previous, next, performer, policy)
 
   claim every at in previous + 1..next { days[at].kind == :off or statuses[at] is :hold | :travel }
-    or statuses[previous + 1..next].count(status => status == :released) >= policy.minimum_gap
+    or statuses[previous + 1..next].count(status => status == :released)
+      >= policy.minimum_gap.length
 
   // A release leaves every day free but the journeys, and those days alone meet the minimum.
   if earns_release(days, previous, next, performer, policy) {
     spec start = if is_home(days[previous], performer) { previous + 1 } else { previous + 2 }
     spec end = if is_home(days[next], performer) { next } else { next - 1 }
-    prove days[start..end].count(day => counts_toward_gap(day, policy)) >= policy.minimum_gap
+    prove days[start..end].count(day => counts_toward_gap(day, policy.minimum_gap.unit))
+      >= policy.minimum_gap.length
     prove every status in statuses[start..end] { status == :released }
   }
 }

@@ -1,6 +1,6 @@
 // The terms that booking's claims use. They're written from the rules, and call none of its code.
 import ./booking { Status }
-import ./rules { Performer, Policy }
+import ./rules { GapUnit, Minimum, Performer, Policy }
 import ./schedule { Day }
 
 pub spec fn has_scene(day: Day, performer: Performer) -> Bool {
@@ -17,11 +17,26 @@ pub spec fn is_gap(days: [Day], previous: Int, next: Int, performer: Performer) 
     and every at in previous + 1..next { not has_scene(days[at], performer) }
 }
 
-pub spec fn counts_toward_gap(day: Day, policy: Policy) -> Bool {
-  policy.gap_unit == :calendar_days or day.kind == :shoot
+pub spec fn counts_toward_gap(day: Day, unit: GapUnit) -> Bool {
+  unit == :calendar_days or day.kind == :shoot
 }
 
-// The gap meets the minimum, without the days that it would take to go home and come back.
+// The gap meets this minimum, without the days that it would take to go home and come back.
+pub spec fn is_long_enough(
+  days: [Day],
+  previous: Int,
+  next: Int,
+  performer: Performer,
+  minimum: Minimum,
+) -> Bool {
+  if not 0 <= previous < next < days.size { return false }
+  unit = minimum.unit
+  whole = days[previous + 1..next].count(day => counts_toward_gap(day, unit))
+  going = not is_home(days[previous], performer) and counts_toward_gap(days[previous + 1], unit)
+  coming = not is_home(days[next], performer) and counts_toward_gap(days[next - 1], unit)
+  whole - Int(going) - Int(coming) >= minimum.length
+}
+
 pub spec fn earns_release(
   days: [Day],
   previous: Int,
@@ -29,11 +44,7 @@ pub spec fn earns_release(
   performer: Performer,
   policy: Policy,
 ) -> Bool {
-  if not 0 <= previous < next < days.size { return false }
-  whole = days[previous + 1..next].count(day => counts_toward_gap(day, policy))
-  going = not is_home(days[previous], performer) and counts_toward_gap(days[previous + 1], policy)
-  coming = not is_home(days[next], performer) and counts_toward_gap(days[next - 1], policy)
-  not performer.is_kept and whole - Int(going) - Int(coming) >= policy.minimum_gap
+  not performer.is_kept and is_long_enough(days, previous, next, performer, policy.minimum_gap)
 }
 
 // The status that the rules give to a day in a gap.

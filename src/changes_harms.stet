@@ -130,8 +130,12 @@ proof fn is_booked_alike(
   if earlier is some(previous) and later is some(offset) {
     spec next = at + offset
     prove is_gap(new_plan.days, previous, next, performer)
-    prove old_plan.days[previous + 1..next].count(day => counts_toward_gap(day, policy))
-      == new_plan.days[previous + 1..next].count(day => counts_toward_gap(day, policy))
+    prove old_plan.days[previous + 1..next].count(
+      day => counts_toward_gap(day, policy.minimum_gap.unit)
+    )
+      == new_plan.days[previous + 1..next].count(
+        day => counts_toward_gap(day, policy.minimum_gap.unit)
+      )
     prove earns_release(old_plan.days, previous, next, performer, policy)
       == earns_release(new_plan.days, previous, next, performer, policy)
     prove follows_rules(

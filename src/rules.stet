@@ -4,12 +4,15 @@ import ./lines { Line, Mistake }
 import ./places { Place }
 import ./prices { Prices }
 
-// Which days count toward the minimum gap.
+// Which days count toward a gap.
 pub type GapUnit = calendar_days | shoot_days
 
 pub type GapLength = Int where it >= 1
 
-pub data Policy { minimum_gap: GapLength, gap_unit: GapUnit, pays_days_off: Bool = false }
+// The fewest free days for a release.
+pub data Minimum { length: GapLength, unit: GapUnit }
+
+pub data Policy { minimum_gap: Minimum, pays_days_off: Bool = false }
 
 // A run of dates on which a performer is unavailable, including both ends.
 pub data Absence { first_day: time.DayNumber, last_day: time.DayNumber, reason: Text }
@@ -112,15 +115,20 @@ fn parse_policy(all: [Line]) -> Policy {
   line = setting(all, "minimum gap")
     else fail Mistake { message: "there's no \"minimum gap\" line" }
   line.check_form("minimum gap | NUMBER | calendar days or shoot days", 2, 2)
-  some(some(minimum_gap)) = line.field(0).parse_digits(10).map(days => GapLength.of(days))
-    else fail line.mistake("the minimum gap has to be a whole number, of at least 1")
-  gap_unit: GapUnit = match line.field(1).lower_ascii() {
+  minimum_gap = parse_minimum(line, line.field(0), line.field(1))
+  Policy { minimum_gap, pays_days_off: parse_days_off(all) }
+}
+
+fn parse_minimum(line: Line, length_text: Str, unit_text: Str) -> Minimum {
+  some(some(length)) = length_text.parse_digits(10).map(days => GapLength.of(days))
+    else fail line.mistake("the {line.keyword} has to be a whole number, of at least 1")
+  unit: GapUnit = match unit_text.lower_ascii() {
     "calendar days" => :calendar_days
     "shoot days" => :shoot_days
     else => fail line.mistake("the gap has to be in \"calendar days\" or \"shoot days\"")
   }
 
-  Policy { minimum_gap, gap_unit, pays_days_off: parse_days_off(all) }
+  Minimum { length, unit }
 }
 
 fn parse_days_off(all: [Line]) -> Bool {

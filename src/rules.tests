@@ -12,10 +12,10 @@ fn refusal(text: Str) -> Text {
 }
 
 test "the policy is read, and days off are unpaid unless it says so" {
-  expect parse(required).policy == Policy { minimum_gap: 3, gap_unit: :shoot_days }
+  expect parse(required).policy == Policy { minimum_gap: Minimum { length: 3, unit: :shoot_days } }
   expect not parse(required + "days off | unpaid").policy.pays_days_off
   expect parse("days off | Paid\nminimum gap | 10 | calendar days\nbase | Bath").policy
-    == Policy { minimum_gap: 10, gap_unit: :calendar_days, pays_days_off: true }
+    == Policy { minimum_gap: Minimum { length: 10, unit: :calendar_days }, pays_days_off: true }
 }
 
 test "the cast is put in order, and a line may name someone who's listed later" {
