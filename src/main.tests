@@ -475,7 +475,12 @@ test "damaged input is refused or read, and never panics" (
   new_char: Char?,
   in_rules: Bool,
 ) {
-  sound_rules = "{rules_text}\nkeep | 1\nunavailable | 2 | 2027-04-30..2027-05-03 | wedding"
+  sound_rules = """
+    {rules_text}
+    keep | 1
+    own gap | 2 | 4 | calendar days
+    unavailable | 2 | 2027-04-30..2027-05-03 | wedding
+    """
   damage = if new_char is some(char) { "{char}" } else { "" }
   sound = if in_rules { sound_rules[..] } else { schedule_text[..] }
   at = Int(position) % sound.size

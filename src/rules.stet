@@ -23,7 +23,8 @@ pub data Performer {
   number: Int,
   name: Text,
   home: Place,
-  is_kept: Bool = false,  // A kept performer is never released, however long the gap.
+  is_kept: Bool = false,     // A kept performer is never released, however long the gap.
+  own_gap: Minimum? = none,  // Their contract's minimum, which is on top of the production's.
   absences: List<Absence> = [],
 }
 
@@ -43,6 +44,15 @@ pub fn parse(text: Str) -> Rules {
         line.check_form("keep | CAST NUMBER", 1, 1)
         cast[listed_number(cast, line, line.field(0))].is_kept = true
       }
+      "own gap" => {
+        line.check_form("own gap | CAST NUMBER | NUMBER | calendar days or shoot days", 3, 3)
+        edit performer = cast[listed_number(cast, line, line.field(0))]
+        if performer.own_gap is not none {
+          fail line.mistake("the own gap for cast number {performer.number} is given twice")
+        }
+
+        performer.own_gap = parse_minimum(line, line.field(1), line.field(2))
+      }
       "unavailable" => {
         line.check_form("unavailable | CAST NUMBER | DATE or DATE..DATE | REASON", 2, 3)
         cast[listed_number(cast, line, line.field(0))].absences.push(parse_absence(line))
@@ -50,8 +60,8 @@ pub fn parse(text: Str) -> Rules {
       "base" | "cast" | "minimum gap" | "days off" => {}
       "rate" | "hold pay" | "travel pay" | "per diem" | "fare" => {}
       else => fail line.mistake(
-        "expected a line that starts with base, minimum gap, days off, cast, keep, unavailable, "
-          + "rate, hold pay, travel pay, per diem or fare"
+        "expected a line that starts with base, minimum gap, days off, cast, keep, own gap, "
+          + "unavailable, rate, hold pay, travel pay, per diem or fare"
       )
     }
   }

@@ -61,6 +61,48 @@ test "unavailable dates have to be real, in order, and for someone in the cast" 
   expect refusal(ann + "2 | 2027-03-02") == "2: cast number 2 isn't in the cast list"
 }
 
+test "an own gap is one performer's alone, wherever its line is, and they may be kept too" {
+  var text: List<Text> = [
+    "base | Bath",
+    "cast | 2 | Bo",
+    "keep | 2",
+    "minimum gap | 3 | shoot days",
+    "cast | 1 | Ann",
+  ]
+  var expected = parse(text.join("\n"))
+  expect expected.cast.values().all(performer => performer.own_gap is none)
+
+  (who, length) = (each(1, 2), each(1, 10, Int.max_value()))
+  unit = each(GapUnit.all)
+  text.insert(each(0..=5), "own gap | {who} | {length} | {unit.name.replace("_", " ")}")
+  expected.cast[who].own_gap = Minimum { length, unit }
+  expect parse(text.join("\n")) == expected
+}
+
+const own_gap = "cast | 1 | Ann\nown gap | "
+
+test "an own gap needs its three fields, and no more" {
+  fields = each("1", "1 | 5", "1 | 5 |", "1 | | shoot days", "| 5 | shoot days")
+  form = `2: expected "own gap | CAST NUMBER | NUMBER | calendar days or shoot days"`
+  expect refusal(own_gap + fields) == form
+  expect refusal(own_gap + "1 | 5 | shoot days | {each("", "agreed")}") == form
+}
+
+test "an own gap needs a listed performer, a whole number of days and a unit" {
+  expect refusal(own_gap + "2 | 5 | shoot days") == "2: cast number 2 isn't in the cast list"
+  length = each("0", "-1", "+1", "1.5", "ten", "99999999999999999999")
+  expect refusal(own_gap + "1 | {length} | shoot days")
+    == "2: the own gap has to be a whole number, of at least 1"
+  expect refusal(own_gap + "1 | 5 | {each("days", "weeks", "shoot day")}")
+    == `2: the gap has to be in "calendar days" or "shoot days"`
+}
+
+test "a second own gap is refused on the later line, even if it's the same" {
+  again = each("1 | 5 | shoot days", "01 | 9 | calendar days")
+  expect refusal(own_gap + "1 | 5 | shoot days\nkeep | 1\nOwn Gap | {again}")
+    == "4: the own gap for cast number 1 is given twice"
+}
+
 test "keywords ignore case" {
   text = """
     base | 1
@@ -68,6 +110,7 @@ test "keywords ignore case" {
     days off | {each("paid", "unpaid")}
     cast | 1 | 1
     keep | 1
+    own gap | 1 | 5 | {each("shoot", "calendar")} days
     unavailable | 1 | 2027-03-01
     """
   expect parse(text.upper_ascii()) == parse(text)
