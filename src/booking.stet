@@ -142,9 +142,7 @@ fn plan_gap(days: [Day], previous: Size, next: Size, performer: Performer, polic
   free_start = if is_away(days[previous], performer) { previous + 2 } else { previous + 1 }
   free_end = if is_away(days[next], performer) { next - 1 } else { next }
   has_free_days = free_start < free_end
-  if not performer.is_kept
-      and has_free_days
-      and meets(days[free_start..free_end], policy.minimum_gap) {
+  if has_free_days and allows_release(days[free_start..free_end], performer, policy) {
     return :released(free_start, free_end)
   }
 
@@ -165,6 +163,14 @@ fn Gap.status(self, days: [Day], at: Size, policy: Policy) -> Status {
 }
 
 pub fn is_away(day: Day, performer: Performer) -> Bool { day.place.key != performer.home.key }
+
+// An own gap can lengthen the break that a release takes, but nobody is released for less than the
+// production's minimum. The two may be in different units, so neither stands in for the other.
+fn allows_release(free_days: [Day], performer: Performer, policy: Policy) -> Bool {
+  if performer.is_kept { return false }
+  if performer.own_gap is some(own_gap) and not meets(free_days, own_gap) { return false }
+  meets(free_days, policy.minimum_gap)
+}
 
 fn meets(free_days: [Day], minimum: Minimum) -> Bool {
   length = match minimum.unit {

@@ -84,3 +84,36 @@ test "nobody travels to their own town because its name was typed another way" {
   expect codes("New\u{a0}York w", three_days, home: each("New York", "New  York")) == "SWF"
   expect codes("w", three_days, home: each("London\u{200e}", "\u{200b}")) == "SWF"
 }
+
+fn with_own_gap(minimum: Str, own: Str) -> Text { "minimum gap | {minimum}\nown gap | 1 | {own}\n" }
+
+test "a gap that's one day short of an own gap is held, and one that meets it is released" {
+  settings = with_own_gap("2 | calendar days", "4 | calendar days")
+  expect codes("w d o d w d o d d w", settings) == "SW H / H WD . . . . PWF"
+  expect codes("w d o d w", settings + "days off | paid") == "SW H H H WF"
+  expect codes("w d d d d w", settings + "keep | 1") == "SW H H H H WF"
+}
+
+test "an own gap is counted in its own unit, without the trips home and back" {
+  in_shoot_days = with_own_gap("1 | calendar days", "2 | shoot days")
+  expect codes("w d o Rome London w", in_shoot_days) == "SW H / H H WF"
+  expect codes("w d o d w", in_shoot_days) == "SWD . . . PWF"
+  expect codes("Rome w d d d w", in_shoot_days) == "T SW H H H WF T"
+  expect codes("Rome w o d d o w", in_shoot_days) == "T SWD T . . T PWF T"
+
+  in_calendar_days = with_own_gap("1 | shoot days", "3 | calendar days")
+  expect codes("w d o o w", in_calendar_days) == "SWD . . . PWF"
+  expect codes("Rome w o d o o w", in_calendar_days) == "T SW / H / / WF T"
+}
+
+test "an own gap never releases anyone for less than the production's minimum" {
+  shorter = with_own_gap("4 | calendar days", "2 | calendar days")
+  expect codes("w d d d w", shorter) == "SW H H H WF"
+  expect codes("w d d d d w", shorter) == "SWD . . . . PWF"
+
+  // Here the own gap is the larger number, and it's still met first.
+  other_unit = with_own_gap("3 | shoot days", "4 | calendar days")
+  expect codes("w d o o d w", other_unit) == "SW H / / H WF"
+  expect codes("w d d d w", other_unit) == "SW H H H WF"
+  expect codes("w d o d d w", other_unit) == "SWD . . . . PWF"
+}

@@ -37,6 +37,7 @@ pub spec fn is_long_enough(
   whole - Int(going) - Int(coming) >= minimum.length
 }
 
+// The gap meets the production's minimum, and the performer's own gap if they have one.
 pub spec fn earns_release(
   days: [Day],
   previous: Int,
@@ -44,7 +45,9 @@ pub spec fn earns_release(
   performer: Performer,
   policy: Policy,
 ) -> Bool {
-  not performer.is_kept and is_long_enough(days, previous, next, performer, policy.minimum_gap)
+  not performer.is_kept
+    and is_long_enough(days, previous, next, performer, policy.minimum_gap)
+    and if performer.own_gap is some(own) { is_long_enough(days, previous, next, performer, own) }
 }
 
 // The status that the rules give to a day in a gap.
