@@ -1137,3 +1137,252 @@ test "with no cast, --cost has only its totals" with scenarios {
       """
   })
 }
+
+test "an own gap holds only its performer, and someone who's kept stays held" with scenarios {
+  with_files(() => {
+    write_file(
+      "rules.txt",
+      """
+        base | London
+        minimum gap | 2 | calendar days
+        cast | 1 | Mara
+        own gap | 1 | 4 | calendar days
+        cast | 2 | Tomas
+        own gap | 2 | 3 | calendar days
+        cast | 3 | Ines
+        cast | 4 | Porter
+        keep | 4
+        own gap | 4 | 3 | calendar days
+        """,
+    )
+    write_file(
+      "schedule.txt",
+      "day | 2027-03-01\nscene | 1 | 1 | 1, 2, 3, 4\nday\nday\nday\nday\nscene | 2 | 1 | 1, 2, 3, 4\n",
+    )
+    expect run_command("rules.txt schedule.txt") == CommandResult {
+      stdout: """
+        Mar 2027  Mon 01  Tue 02  Wed 03  Thu 04  Fri 05
+        Day       1       2       3       4       5
+        Pages     1       0       0       0       1
+        1 Mara    SW      H       H       H       WF
+        2 Tomas   SWD                             PWF
+        3 Ines    SWD                             PWF
+        4 Porter  SW      H       H       H       WF
+
+        S start, W work, F finish, H hold, T travel, D drop (released), P pickup
+        / unpaid day off, ! clash with an unavailable date
+
+        Cast      Start       Finish      Work  Hold  Travel  Paid  Pages
+        1 Mara    2027-03-01  2027-03-05     2     3       0     5      2
+        2 Tomas   2027-03-01  2027-03-05     2     0       0     2      2
+        3 Ines    2027-03-01  2027-03-05     2     0       0     2      2
+        4 Porter  2027-03-01  2027-03-05     2     3       0     5      2
+
+        Shoot days: 5. Scenes: 2. Pages: 2.
+
+        Clashes: none.
+
+        """,
+    }
+  })
+}
+
+test "each own gap is counted in the unit that its line gives" with scenarios {
+  with_files(() => {
+    write_file(
+      "rules.txt",
+      """
+        base | London
+        minimum gap | 2 | calendar days
+        cast | 1 | Mara
+        own gap | 1 | 3 | shoot days
+        cast | 2 | Tomas
+        own gap | 2 | 4 | calendar days
+        cast | 3 | Ines
+        own gap | 3 | 2 | shoot days
+        """,
+    )
+    write_file(
+      "schedule.txt",
+      "day | 2027-03-04\nscene | 1 | 1 | 1, 2, 3\nday\noff\noff\nday\nday\nscene | 2 | 1 | 1, 2, 3\n",
+    )
+    expect run_command("rules.txt schedule.txt") == CommandResult {
+      stdout: """
+        Mar 2027  Thu 04  Fri 05  Sat 06  Sun 07
+        Day       1       2       off     off
+        Pages     1       0
+        1 Mara    SW      H       /       /
+        2 Tomas   SWD
+        3 Ines    SWD
+
+        Mar 2027  Mon 08  Tue 09
+        Day       3       4
+        Pages     0       1
+        1 Mara    H       WF
+        2 Tomas           PWF
+        3 Ines            PWF
+
+        S start, W work, F finish, H hold, T travel, D drop (released), P pickup
+        / unpaid day off, ! clash with an unavailable date
+
+        Cast     Start       Finish      Work  Hold  Travel  Paid  Pages
+        1 Mara   2027-03-04  2027-03-09     2     2       0     4      2
+        2 Tomas  2027-03-04  2027-03-09     2     0       0     2      2
+        3 Ines   2027-03-04  2027-03-09     2     0       0     2      2
+
+        Shoot days: 4. Scenes: 2. Pages: 2.
+
+        Clashes: none.
+
+        """,
+    }
+  })
+}
+
+test "a hold for an own gap leaves someone on location, where a day off can clash" with scenarios {
+  with_files(() => {
+    write_file(
+      "rules.txt",
+      """
+        base | London
+        minimum gap | 2 | calendar days
+        cast | 1 | Mara | Lisbon
+        own gap | 1 | 4 | calendar days
+        unavailable | 1 | 2027-03-06 | wedding
+        cast | 2 | Tomas | Lisbon
+        own gap | 2 | 3 | calendar days
+        unavailable | 2 | 2027-03-06 | play
+        """,
+    )
+    write_file(
+      "schedule.txt",
+      "day | 2027-03-03\nscene | 1 | 1 | 1, 2\nday\nday\noff\noff\nday\nday\nscene | 2 | 1 | 1, 2\n",
+    )
+    expect run_command("rules.txt schedule.txt") == CommandResult {
+      exit_code: 1,
+      stdout: """
+        Mar 2027  Tue 02  Wed 03  Thu 04  Fri 05  Sat 06  Sun 07
+        Day       off     1       2       3       off     off
+        Pages             1       0       0
+        1 Mara    T       SW      H       H       /!      /
+        2 Tomas   T       SWD     T
+
+        Mar 2027  Mon 08  Tue 09  Wed 10
+        Day       4       5       off
+        Pages     0       1
+        1 Mara    H       WF      T
+        2 Tomas   T       PWF     T
+
+        S start, W work, F finish, H hold, T travel, D drop (released), P pickup
+        / unpaid day off, ! clash with an unavailable date
+
+        Cast     Start       Finish      Work  Hold  Travel  Paid  Pages
+        1 Mara   2027-03-03  2027-03-09     2     3       2     7      2
+        2 Tomas  2027-03-03  2027-03-09     2     0       4     6      2
+
+        Shoot days: 5. Scenes: 2. Pages: 2.
+
+        Clashes: 1
+          1 Mara: day off in London on Sat 2027-03-06, but unavailable (wedding)
+
+        """,
+    }
+  })
+}
+
+test "a reshuffle that takes a gap below an own gap tells of the new holds" with scenarios {
+  with_files(() => {
+    write_file(
+      "rules.txt",
+      """
+        base | London
+        minimum gap | 2 | calendar days
+        cast | 1 | Mara
+        own gap | 1 | 4 | calendar days
+        cast | 2 | Tomas
+        """,
+    )
+    write_file(
+      "schedule.txt",
+      "day | 2027-03-01\nscene | 1 | 1 | 1, 2\nday\nday\nday\nday\nday\nscene | 2 | 1 | 1, 2\n",
+    )
+    write_file(
+      "revised.txt",
+      "day | 2027-03-01\nscene | 1 | 1 | 1, 2\nday\nday\nday\nday\nscene | 2 | 1 | 1, 2\nday\n",
+    )
+    expect run_command("rules.txt schedule.txt revised.txt") == CommandResult {
+      stdout: """
+        Must be told: 1 Mara, 2 Tomas
+
+        1 Mara
+          Tue 2027-03-02  released -> hold
+          Wed 2027-03-03  released -> hold
+          Thu 2027-03-04  released -> hold
+          Fri 2027-03-05  released -> work in London on sc. 2 (1)
+          Sat 2027-03-06  work in London on sc. 2 (1) -> free
+          Days: work 2, hold 0 -> 3, travel 0, paid 2 -> 5
+
+        2 Tomas
+          Fri 2027-03-05  released -> work in London on sc. 2 (1)
+          Sat 2027-03-06  work in London on sc. 2 (1) -> free
+          Days: work 2, hold 0, travel 0, paid 2
+
+        Clashes before: none.
+
+        Clashes now: none.
+
+        """,
+    }
+  })
+}
+
+test "--cost charges for the holds and nights that an own gap brings" with scenarios {
+  with_files(() => {
+    write_file(
+      "rules.txt",
+      """
+        base | London
+        minimum gap | 2 | calendar days
+        cast | 1 | Mara | Lisbon
+        own gap | 1 | 4 | calendar days
+        cast | 2 | Tomas | Lisbon
+        rate | 1 | 500
+        rate | 2 | 500
+        hold pay | 50
+        per diem | London | 100
+        fare | London | Lisbon | 220
+        """,
+    )
+    write_file(
+      "schedule.txt",
+      "day | 2027-03-03\nscene | 1 | 1 | 1, 2\nday\nday\noff\noff\nday\nday\nscene | 2 | 1 | 1, 2\n",
+    )
+    expect run_command("--cost rules.txt schedule.txt") == CommandResult {
+      stdout: """
+        Cast     Paid     Fees  Nights  Per diem  Trips    Fares    Total
+        1 Mara      7  2750.00       8    800.00      2   440.00  3990.00
+        2 Tomas     6  3000.00       4    400.00      4   880.00  4280.00
+        Total      13  5750.00      12   1200.00      6  1320.00  8270.00
+
+        Clashes: none.
+
+        """,
+    }
+  })
+}
+
+test "a bad own gap is refused with its file and line" with scenarios {
+  with_files(() => {
+    mara = "base | London\nminimum gap | 2 | calendar days\ncast | 1 | Mara\n"
+    write_file("monday", "day | 2027-03-01\nscene | 1 | 1 | 1\n")
+    write_file("twice", mara + "own gap | 1 | 5 | calendar days\nOwn Gap | 1 | 5 | Calendar Days\n")
+    expect run_command("twice monday")
+      == refused("twice:5: the own gap for cast number 1 is given twice")
+    write_file("stranger", mara + "own gap | 2 | 5 | calendar days\n")
+    expect run_command("stranger monday")
+      == refused("stranger:4: cast number 2 isn't in the cast list")
+    write_file("short", mara + "own gap | 1 | 5\n")
+    expect run_command("short monday")
+      == refused(`short:4: expected "own gap | CAST NUMBER | NUMBER | calendar days or shoot days"`)
+  })
+}
