@@ -456,6 +456,33 @@ test "prices of long, sparse schedules match a plain model" {
   expect left_in_peace >= 200
 }
 
+// Returns one performer's row of prices, and then their cells in the chart.
+fn printed_for(who: Int, terms: Terms, tariff: Tariff, shoot: ShortShoot) -> List<Text> {
+  production = rules.parse(terms.file() + tariff.file())
+  plan = schedule_file.parse(shoot.file(), production)
+  days = day_out_of_days(plan, production).text
+  cells = List.filled_by(shoot.end(), day => printed_cell(days, model.names[who], day))
+  [printed_rows(cast_cost(plan, production))[who]] + cells
+}
+
+test "adding a line for Ann's own gap changes none of Bo's days or prices" {
+  var rng = random.new(4), changed_for_ann = 0
+  for _ in 0..500 {
+    var without = model.random_terms(edit rng)
+    without.ann.own_gap = none
+    var agreed = copy without
+    agreed.ann.own_gap = model.random_own_gap(edit rng)
+    (tariff, shoot) = (model.random_tariff(edit rng), model.random_shoot(edit rng))
+    expect printed_for(1, agreed, tariff, shoot) == printed_for(1, without, tariff, shoot)
+    if printed_for(0, agreed, tariff, shoot) != printed_for(0, without, tariff, shoot) {
+      changed_for_ann += 1
+    }
+  }
+
+  // This would show little unless the line often changed her own.
+  expect changed_for_ann >= 50
+}
+
 test "damaged prices are refused or charged, and never panic" (position: u16, new_char: Char?) {
   damage = if new_char is some(char) { "{char}" } else { "" }
   at = Int(position) % lisbon_rules.size

@@ -20,7 +20,17 @@ pub data Strip { scene: Offset, size: Small, cast: Cast }
 // A move to where the company already is becomes a day off.
 pub type Step = shoot(List<Strip>) | off | move(Town)
 
-pub data Actor { home: Town, is_kept: Bool, away_from: Offset, away_for: Small }
+pub type Days = Int where 1 <= it <= 6
+
+pub data OwnGap { days: Days, in_shoot_days: Bool }
+
+pub data Actor {
+  home: Town,
+  is_kept: Bool,
+  own_gap: OwnGap? = none,
+  away_from: Offset,
+  away_for: Small,
+}
 
 pub data Terms { extra_gap: Small, in_shoot_days: Bool, pays_days_off: Bool, ann: Actor, bo: Actor }
 
@@ -41,9 +51,12 @@ fn Terms.is_unavailable(self, who: Int, day: Int) -> Bool {
   0 <= day - @actor(who).away_from <= @actor(who).away_for
 }
 
+fn unit(in_shoot_days: Bool) -> Str {
+  if in_shoot_days { "shoot days" } else { "calendar days" }
+}
+
 pub fn Terms.file(self) -> Text {
-  unit = if @in_shoot_days { "shoot days" } else { "calendar days" }
-  var text = "base | london\nminimum gap | {@extra_gap + 1} | {unit}\n"
+  var text = "base | london\nminimum gap | {@extra_gap + 1} | {unit(@in_shoot_days)}\n"
   if @pays_days_off { text.add("days off | paid\n") }
   for who, name in names {
     actor = @actor(who)
@@ -51,6 +64,9 @@ pub fn Terms.file(self) -> Text {
     text.add("cast | {name.replace(" ", " | ")} | {actor.home.name}\n")
     text.add("unavailable | {who + 1} | {date(actor.away_from)}..{date(last)}\n")
     if actor.is_kept { text.add("keep | {who + 1}\n") }
+    if actor.own_gap is some(own) {
+      text.add("own gap | {who + 1} | {own.days} | {unit(own.in_shoot_days)}\n")
+    }
   }
 
   text
@@ -138,13 +154,20 @@ fn Shoot.is_journey(self, terms: Terms, who: Int, day: Int) -> Bool {
 }
 
 fn Shoot.releases(self, terms: Terms, who: Int, previous: Int, next: Int) -> Bool {
-  var free = 0
+  var free = 0, free_shoot_days = 0
   for day in previous + 1..next {
-    is_shooting = @step(day) is not :off | :move(_)
-    if not @is_journey(terms, who, day) and (is_shooting or not terms.in_shoot_days) { free += 1 }
+    if @is_journey(terms, who, day) { continue }
+    free += 1
+    if @step(day) is :shoot(_) { free_shoot_days += 1 }
   }
 
-  free > terms.extra_gap and not terms.actor(who).is_kept
+  if terms.actor(who).own_gap is some(own)
+      and (if own.in_shoot_days { free_shoot_days } else { free }) < own.days {
+    return false
+  }
+
+  (if terms.in_shoot_days { free_shoot_days } else { free }) > terms.extra_gap
+    and not terms.actor(who).is_kept
 }
 
 // Returns the chart's code for the day.
@@ -326,10 +349,15 @@ pub fn random_tariff(edit rng: random.Rng) -> Tariff {
   tariff
 }
 
+pub fn random_own_gap(edit rng: random.Rng) -> OwnGap {
+  OwnGap { days: 1 + rng.below(6), in_shoot_days: rng.below(2) == 0 }
+}
+
 fn random_actor(edit rng: random.Rng) -> Actor {
   Actor {
     home: Town.all[rng.below(3)],
     is_kept: rng.below(4) == 0,
+    own_gap: if rng.below(3) == 0 { random_own_gap(edit rng) } else { none },
     away_from: rng.below(21),
     away_for: rng.below(4),
   }
