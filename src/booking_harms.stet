@@ -2,9 +2,9 @@
 // these claims show that what it returns, for any schedule, does no harm.
 import ./booking { Status, book }
 import ./booking_spec {
-  earns_release, follows_rules, has_scene, is_gap, is_home, counts_toward_gap,
+  earns_release, follows_rules, has_scene, is_gap, is_home, is_long_enough, counts_toward_gap,
 }
-import ./rules { Performer, Policy }
+import ./rules { Minimum, Performer, Policy }
 import ./schedule { Day, Schedule }
 import ./schedule_spec
 
@@ -84,7 +84,72 @@ pub proof fn is_paid_or_free(
   }
 }
 
-// The rest are steps in the proof of `can_get_there`.
+// The performer is released for all of these days, and in the minimum's unit there are enough.
+spec fn is_full_break(
+  statuses: [Status],
+  days: [Day],
+  start: Int,
+  end: Int,
+  minimum: Minimum,
+) -> Bool {
+  if not (0 <= start <= end <= days.size and statuses.size == days.size) { return false }
+  length = match minimum.unit {
+    :calendar_days => end - start
+    :shoot_days => days[start..end].count(day => day.kind == :shoot)
+  }
+
+  length >= minimum.length and every at in start..end { statuses[at] == :released }
+}
+
+// Nobody is released for less than their own gap, or for less than the production's minimum. Each
+// released day is in an unbroken run of them that's long enough.
+pub proof fn is_never_released_for_less(
+  plan: Schedule,
+  performer: Performer,
+  policy: Policy,
+  statuses: [Status],
+  at: Int,
+  minimum: Minimum,
+) {
+  require statuses == book(plan, performer, policy), statuses.get(at) == :released
+  require performer.own_gap == minimum or policy.minimum_gap == minimum
+  claim any start: Int, end: Int {
+    start <= at < end and is_full_break(statuses, plan.days, start, end, minimum)
+  }
+
+  spec days = plan.days
+  spec earlier = days[..at].find_last_where(day => has_scene(day, performer))
+  spec later = days[at..].find_where(day => has_scene(day, performer))
+  if earlier is some(previous) and later is some(offset) {
+    spec next = at + offset
+    prove is_gap(days, previous, next, performer)
+    prove follows_rules(statuses, days, previous, next, performer, policy)
+    prove earns_release(days, previous, next, performer, policy)
+    spec start = if is_home(days[previous], performer) { previous + 1 } else { previous + 2 }
+    spec end = if is_home(days[next], performer) { next } else { next - 1 }
+    leaves_enough_days(days, previous, next, performer, minimum, start, end)
+    prove start <= at < end and is_full_break(statuses, days, start, end, minimum)
+  }
+}
+
+// The rest are steps in the proofs of `is_never_released_for_less` and `can_get_there`.
+
+// The days between the journeys are enough by themselves.
+proof fn leaves_enough_days(
+  days: [Day],
+  previous: Int,
+  next: Int,
+  performer: Performer,
+  minimum: Minimum,
+  start: Int,
+  end: Int,
+) {
+  require 0 <= previous < start < end <= next < days.size
+  require is_long_enough(days, previous, next, performer, minimum)
+  require start == if is_home(days[previous], performer) { previous + 1 } else { previous + 2 }
+  require end == if is_home(days[next], performer) { next } else { next - 1 }
+  claim days[start..end].count(day => counts_toward_gap(day, minimum.unit)) >= minimum.length
+}
 
 spec fn next_with_place(statuses: [Status], after: Int) -> Int {
   claim after < result and has_place(statuses, result)
