@@ -1,7 +1,7 @@
-// What must never happen to a performer's price: a change that they weren't told of, or a charge
-// for someone who has no scenes.
+// What must never happen to a performer's price: a change that they weren't told of, a change
+// from someone else's own gap, or a charge for someone who has no scenes.
 import ./bills { Bill, can_be_priced, is_right }
-import ./booking { Booking, Status, book }
+import ./booking { Booking, Status, book, book_cast }
 import ./booking_harms { is_free }
 import ./booking_spec { has_scene }
 import ./changes_spec { booked_as, is_changed, must_be_told }
@@ -9,7 +9,7 @@ import ./expenses_harms { goes_home_or_to_work, leads_to, sleeps_at_work_or_home
 import ./expenses_spec { fare_due, is_night_away, is_trip, night_place, per_diem_due, trip_end }
 import ./fees_spec { fees_due, least_until, singles_due }
 import ./prices { Prices, Rate }
-import ./rules { Policy }
+import ./rules { Minimum, Performer, Policy, Rules }
 import ./schedule { Schedule }
 
 // If a performer needn't be told of a reshuffle, every figure in their bill stays the same. The two
@@ -99,6 +99,31 @@ spec fn is_untold(
     and before.statuses == book(old_plan, before.performer, policy)
     and after.statuses == book(new_plan, after.performer, policy)
     and not must_be_told(old_plan, before, new_plan, after)
+}
+
+// Giving one performer an own gap, changing it or taking it away leaves everyone else's days as
+// they were. They need the same prices, and get the same bill. `changed` and `other` are positions
+// in the cast.
+pub proof fn is_untouched_by_own_gap(
+  plan: Schedule,
+  before: Rules,
+  after: Rules,
+  changed: Int,
+  own_gap: Minimum?,
+  other: Int,
+  bill: Bill,
+) {
+  require before.policy == after.policy, identical(before.prices, after.prices)
+  require before.cast.size == after.cast.size, 0 <= other < before.cast.size, other != changed
+  require every who, was in before.cast.values() {
+    after.cast.values()[who] == if who == changed { Performer { ..was, own_gap } } else { was }
+  }
+
+  spec booked = book_cast(plan, before)[other]
+  spec rebooked = book_cast(plan, after)[other]
+  claim booked == rebooked
+  claim can_be_priced(plan, booked, before.prices) == can_be_priced(plan, rebooked, after.prices)
+  claim is_right(bill, plan, booked, before.prices) == is_right(bill, plan, rebooked, after.prices)
 }
 
 // Someone with no scenes needs no prices, and costs nothing.

@@ -1413,3 +1413,27 @@ test "a bad own gap is refused with its file and line" with scenarios {
       == refused(`short:4: expected "own gap | CAST NUMBER | NUMBER | calendar days or shoot days"`)
   })
 }
+
+test "a hold for an own gap can need a fare that the release didn't" with scenarios {
+  with_files(() => {
+    ann = """
+      base | Oslo
+      minimum gap | 1 | calendar days
+      cast | 1 | Ann | London
+      rate | 1 | 100
+      per diem | Oslo | 80
+      per diem | Rome | 50
+      fare | London | Oslo | 120
+      fare | London | Rome | 150
+      """
+    write_file(
+      "tour",
+      "day | 2027-03-01\nscene | 1 | 1 | 1\nday\nmove | | Rome\nday\nday\nscene | 2 | 1 | 1\n",
+    )
+    write_file("priced", ann)
+    expect run_command("--cost priced tour").exit_code == 0
+    write_file("priced", ann + "\nown gap | 1 | 2 | calendar days")
+    expect run_command("--cost priced tour")
+      == refused("priced: there's no fare between Oslo and Rome")
+  })
+}
