@@ -252,6 +252,8 @@ proof fn fees_alike(before: Booking, after: Booking, rate: Rate, given: Prices, 
   spec end = max(old_end, new_end - shift)
   if rate.weekly is some(weekly) {
     weeks_alike(was, now, weekly, shift, end)
+
+    // Either schedule may end first, and the dates after it add nothing.
     ends_for_free(was, weekly, end)
     ends_for_free(now, weekly, end + shift)
   } else {

@@ -33,8 +33,9 @@ pub proof fn is_never_stranded_unseen(
   claim is_needed_but_absent(plan, booked, at)
 
   if booked.statuses.get(at) == :rest {
-    // There's no travel between the two work days either, so they're in the same place.
     spec stay = stay_on(booked.statuses, at) else at
+
+    // There's no travel between the two work days either, so they're in the same place.
     prove not travels_between(booked.statuses, min(stay, worked), max(stay, worked))
     can_get_there(
       plan,
@@ -73,6 +74,5 @@ proof fn stays_put(plan: Schedule, booked: Booking, policy: Policy, at: Int) {
     prove is_gap(plan.days, previous, at + offset, booked.performer)
     prove follows_rules(booked.statuses, plan.days, previous, at + offset, booked.performer, policy)
     prove booked.statuses[..at].find_last_where(status => status == :work) == previous
-    prove booked.statuses[at..].find(:work) == offset
   }
 }

@@ -36,8 +36,6 @@ fn cheapest(singles: [Int], weekly: Amount) -> Int {
 
   var least: List<Int> = [0]
   for at, single in singles {
-    invariant least.size == at + 1
-
     // No entry changes once it's made, whatever days come later.
     invariant every end in 0..at + 1 { least[end] == least_until(singles, weekly, end) }
 
