@@ -44,6 +44,18 @@ has_row 'Total 300000 25000000.00 200000 2000000.00 200000 100000.00 27100000.00
 has_row '1 Actor 27100.00 27371.00 +250.00 +20.00 +1.00 +271.00'
 has_row 'Total 27100000.00 27100000.00 0.00 0.00 0.00 0.00'
 
+# Each gap has 97 free days. That meets the odd numbers' own gaps, and is a day short for the rest,
+# who stay in London from their first scene to their last.
+awk 'BEGIN {
+  for (number = 1; number <= 1000; number++) {
+    print "own gap | " number " | " (98 - number % 2) " | shoot days"
+  }
+}' >> rules
+
+"$PROGRAM" --cost rules before > out
+has_row '1 Actor 300 25000.00 200 2000.00 200 100.00 27100.00'
+has_row '2 Actor 9903 353750.00 9902 99020.00 2 1.00 452771.00'
+
 # One hold of 400,000 days off, half at home and half in Rome, for someone who's never available.
 # It would be slow to look through the whole hold for each of its days.
 printf 'base | London\nminimum gap | 1 | shoot days\ncast | 1 | Ann\n' > rules
