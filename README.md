@@ -50,6 +50,7 @@ Both are UTF-8 text, with `|` between fields. Blank lines and lines that start w
 | `days off \| paid` | Days off during a hold are paid holds. The default is `unpaid`. |
 | `cast \| 3 \| Ines \| Lisbon` | A cast number, a name and a home. The home is the base if it's left out. |
 | `keep \| 1` | This performer is never released. |
+| `own gap \| 2 \| 10 \| calendar days` | A cast number, and the fewest free days for which their contract allows a release, in `calendar days` or `shoot days`. The minimum gap still applies. |
 | `unavailable \| 2 \| 2027-03-10..2027-03-12 \| wedding` | One date or a range, and a reason if you like. |
 | `rate \| 2 \| 450 \| 1800` | A cast number, a day rate and, if you like, a weekly rate. |
 | `hold pay \| 50` | A hold day's whole percentage of the day rate, from 0 to 100. The default is 100. |
@@ -72,6 +73,9 @@ optional.
 An amount is digits, with no decimals or exactly two, from 0 to 9999999.99. A price that's given
 twice is refused, and so is a fare from a place to itself.
 
+A gap's number of days is a whole number, of at least 1. A performer's second `own gap` is refused,
+even if it's the same.
+
 An `unavailable` line is refused if its reason has anything like `2027-03-12` in it, even a date that
 isn't real. Dates written in other ways in a reason, such as `back 13 March` or `12/03/2027`, are
 only words, and don't count as unavailable.
@@ -87,7 +91,9 @@ pages of both are counted.
 
 ## Holds and travel
 - The days between two work days are a gap. A performer is released if it meets the minimum, and held
-  otherwise. Someone who's kept is always held.
+  otherwise. Someone who's kept is always held, even if they have an own gap.
+- Someone with an own gap is released only if the gap meets both that and the minimum, each counted
+  in its own unit. So an own gap can turn a release into a hold, but never a hold into a release.
 - Someone who works away from home travels the day before they start or are picked up, and the day
   after they finish or are dropped. Those days don't count toward the gap.
 - Someone on hold whose next scene is in another place travels on the company's last move before it.
@@ -107,7 +113,8 @@ Days are booked as above, whatever they cost.
   paid. A travel day's night is spent where the trip ends, and so is each night until the next trip.
 
 If either schedule needs a rate, a per diem or a fare that isn't given, `--cost` names one that's
-missing, prints nothing else and exits with 2. Someone with no scenes needs no rate.
+missing, prints nothing else and exits with 2. Someone with no scenes needs no rate. An own gap can
+change which prices its performer needs, since someone on hold doesn't go home between two places.
 
 ## What's proved, and what's tested
 These are proved for every schedule and cast, once the files have been read. Most are about what the
@@ -118,6 +125,10 @@ program works out. That the right letters, names and numbers are then printed is
 - Every other day is held, released, traveled or left blank as "Holds and travel" says.
 - Every shoot or move day between your scenes is a hold or travel day, unless you're released for at
   least the minimum number of days.
+- You're never released for less than your own gap, or for less than the minimum. Each release is an
+  unbroken run of free days that's long enough for both.
+- Adding, changing or removing your own gap changes nobody else's days, the prices that they need or
+  any figure in their price.
 
 **Travel**
 - Nobody has to be in two places, at work or at home, without a travel day between.
@@ -164,8 +175,8 @@ program works out. That the right letters, names and numbers are then printed is
 
 **Only tested**
 - Reading the files: which file is which, and how their text becomes dates, lengths, places, scene
-  numbers, casts, rules and prices. That a sound file is accepted, and that a date in a reason or as
-  a note is refused, are only tested too.
+  numbers, casts, rules and prices. That a sound file is accepted, that an `own gap` line goes to
+  its performer alone, and that a date in a reason or as a note is refused, are only tested too.
 - What the reports say: the chart, each performer's start, finish, pages and counts of days (`Paid`
   too), who's named as `Must be told`, each notice's dates and each clash's wording.
 - The `--cost` tables: which figure goes in which cell, how it's written, the differences between
