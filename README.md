@@ -117,12 +117,12 @@ missing, prints nothing else and exits with 2. Someone with no scenes needs no r
 change which prices its performer needs, since someone on hold doesn't go home between two places.
 
 ## What's proved, and what's tested
-These are proved for every schedule and cast, once the files have been read. Most are about what the
-program works out. That the right letters, names and numbers are then printed is only tested.
+These are proved for every schedule and cast. They're about what the program works out. Reading the
+files before that, and printing the right letters, names and numbers after it, are only tested.
 
 **Work and holds**
 - Everyone in the cast is booked, and works on exactly the days that have their scenes.
-- Every other day is held, released, traveled or left blank as "Holds and travel" says.
+- Your holds, releases, travel days and unpaid days off are exactly as "Holds and travel" says.
 - Every shoot or move day between your scenes is a hold or travel day, unless you're released for at
   least the minimum number of days.
 - You're never released for less than your own gap, or for less than the minimum. Each release is an
@@ -132,31 +132,31 @@ program works out. That the right letters, names and numbers are then printed is
 
 **Travel**
 - Nobody has to be in two places, at work or at home, without a travel day between.
-- Any schedule that's read has a spare day at each end, and changes place only by a move. So working
-  out a performer's days can't crash.
+- Working out a performer's days can't crash, even if they travel before the schedule starts or after
+  it ends.
 
 **Pages**
 - The pages of a day, of a performer and of the schedule are the exact sums of their scenes' eighths.
 - A split scene counts once, in the number of scenes and in the schedule's pages.
-- Every run checks for a scene that's repeated without parts, for parts that don't add up and for a
-  total that's too large to count. Each check is proved to refuse just those, and no schedule is used
-  without passing them.
+- Every schedule is checked before it's used. The checks on its pages refuse exactly these: a scene
+  that's repeated without parts, parts that don't add up, and a total that's too large to count.
 
 **Clashes**
-- The clashes found are exactly the cast's work, hold and travel days, and their unpaid days off
-  away from home, on unavailable dates. A line is printed for each.
-- So if you work away from home, and have no travel day between that and an unavailable date, a clash
-  is always found on that date. Otherwise an unpaid day never clashes.
+- An unavailable date clashes exactly when it's a work, hold or travel day, or an unpaid day off away
+  from home. A line is printed for each clash.
+- An unpaid day counts as away from home exactly when no travel day comes between it and a day on
+  which you work away from home.
 - Once a report is made, an exit code of 0 or 1 means that it was printed in full. It's 1 if there's
   a clash (in the revised schedule, if that's given), and 0 if there isn't.
 
 **Who must be told**
-- Those found are exactly the performers with a changed date, and their dates are exactly those that
-  changed. A date has changed if it becomes or stops being a work, hold or travel day. So has a work
-  day with another place, other scenes, or other pages of a scene, be they yours or the whole
-  scene's.
-- So a date that gains or loses one of your scenes is always found. If the calendar and your own
-  scenes stay as they were, none is, whatever happens to other scenes or to the order within a day.
+- The program finds exactly the performers who have a changed date, and exactly those dates.
+- A date has changed if it becomes or stops being a work, hold or travel day. A work day has also
+  changed if its place, your scenes or their pages differ, whether in your part or the whole scene.
+  Nothing else counts: not a drop and pickup that changes no paid day, nor where a travel day goes.
+- A date that gains or loses one of your scenes is always found.
+- If the calendar and your own scenes stay as they were, you have no changed date, whatever happens
+  to other scenes or to the order within a day.
 
 **Prices**
 - The fees pay for each work, hold and travel day once: singly, rounded as above, or in one of some
@@ -166,7 +166,7 @@ program works out. That the right letters, names and numbers are then printed is
   next work, and none goes from a place to itself.
 - A work day's night is spent where the work is. The night of a day that's blank on the chart, as
   in a release, is spent at home.
-- A schedule is refused a price exactly when it needs a rate, a per diem or a fare that isn't given.
+- Working out the prices fails exactly when a rate, a per diem or a fare is needed and isn't given.
   Someone with no scenes needs none, and costs nothing.
 - The cast's fees, per diem and fares are the exact sums of each performer's, and the total is the
   same across as down.
@@ -175,12 +175,14 @@ program works out. That the right letters, names and numbers are then printed is
 
 **Only tested**
 - Reading the files: which file is which, and how their text becomes dates, lengths, places, scene
-  numbers, casts, rules and prices. That a sound file is accepted, that an `own gap` line goes to
-  its performer alone, and that a date in a reason or as a note is refused, are only tested too.
-- What the reports say: the chart, each performer's start, finish, pages and counts of days (`Paid`
-  too), who's named as `Must be told`, each notice's dates and each clash's wording.
+  numbers, casts, rules and prices. That includes which spellings are the same place or scene, and
+  that an `own gap` line goes to its performer alone.
+- That sound files get a report, with no crash or refusal, and that bad input exits with 2. That
+  includes refusing a date in a reason or as a note, and naming a missing price.
+- What the reports print: the chart, each performer's totals (`Paid` too), the names after
+  `Must be told`, each notice's dates and each clash's wording.
 - The `--cost` tables: which figure goes in which cell, how it's written, the differences between
-  two schedules and the `Total` row's counts. Also that a missing price is named, and exits with 2.
+  two schedules and the `Total` row's counts.
 - That no other clashes are printed, and that the exit code is 3 only if output was lost.
 
 The tests use examples, damaged input and a schedule of 100,000 scenes. They also compare the
