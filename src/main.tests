@@ -1437,3 +1437,32 @@ test "a hold for an own gap can need a fare that the release didn't" with scenar
       == refused("priced: there's no fare between Oslo and Rome")
   })
 }
+
+const mara_and_tomas = """
+  base | London
+  minimum gap | 4 | calendar days
+  cast | 1 | Mara
+  cast | 2 | Tomas
+
+  """
+
+const both_on_thursday = "day | 2027-03-10\nday\nscene | 1 | 1 | 1, 2\n"
+
+// Expects the same refusal with and without --cost.
+fn check_refused(production: Str, plan: Str, message: Str) {
+  with_files(() => {
+    write_file("rules.txt", production)
+    write_file("schedule.txt", plan)
+    expect run_command("rules.txt schedule.txt") == refused(message)
+    expect run_command("--cost rules.txt schedule.txt") == refused(message)
+  })
+}
+
+test "a pasted date in a reason is refused, as a typed one is" with scenarios {
+  reason = each("\u{200e}2027-\u{200e}03-\u{200e}12", "until 2027\u{2011}03\u{2011}12")
+  check_refused(
+    "{mara_and_tomas}unavailable | 2 | 2027-03-10 | {reason}\n",
+    both_on_thursday,
+    "rules.txt:5: a reason can't have a date in it: write a range as in 2027-03-10..2027-03-12",
+  )
+}
