@@ -1,4 +1,6 @@
+import unicode
 import ./model
+import ./pasted
 
 const required = "minimum gap | 3 | shoot days\nbase | London\n"
 
@@ -174,4 +176,37 @@ test "a reason that's one character away from a date is only words" {
   wrong = each("", "x", "/", ":", "٣", "–", if date[at] == '-' { "0" } else { "-" })
   reason = "{each("", "back ")}{date[..at]}{wrong}{date[at + 1..]}"
   expect parse(absent_for(reason)).cast[1].absences.map(absence => absence.reason) == [reason]
+}
+
+test "a date that looks like the usual form counts, or the line is refused" {
+  (before, after) = each(
+    ("", ""),
+    ("2027-03-10..", " | tour"),
+    ("2027-03-10 | ", ""),
+    ("2027-03-10 | tour (until ", ")"),
+  )
+  day = time.Date.of(2027, 3, 12)?.day_number() else panic("that's a date")
+  for date in pasted.dates_like("2027-03-12") {
+    text = "{required}cast | 1 | Ann\nunavailable | 1 | {before}{date}{after}"
+    ann = parse(text).cast[1] catch mistake {
+      expect mistake.line == 4
+      continue
+    }
+
+    expect ann.absences.any(absence => absence.covers(day))
+  }
+}
+
+test "a date with any other dash, or in other digits, is only words" {
+  dashes = pasted
+    .chars_where(char => unicode.category(char) == :dash_punctuation)
+    .filter(char => char is not '-' | '\u{2010}' | '\u{2011}')
+  for reason in dashes.map(dash => "2027{dash}03{dash}12") + ["２０２７-０３-１２"] {
+    expect parse(absent_for(reason)).cast[1].absences[0].reason == reason
+  }
+}
+
+test "a reason with no date in it keeps its marks and hyphens" {
+  reason = "\u{200e}re\u{2011}shoot, 2027\u{2010}03\u{200b}"
+  expect parse(absent_for(reason)).cast[1].absences[0].reason == reason
 }

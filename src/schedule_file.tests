@@ -1,3 +1,5 @@
+import ./pasted { chars_where }
+
 const monday = "day | 2027-03-01\n"
 
 fn read(text: Str) -> Schedule {
@@ -166,15 +168,6 @@ fn is_same_name(one: Str, other: Str) -> Bool {
   is_same
 }
 
-fn chars_where(is_wanted: fn(Char) -> Bool) -> List<Char> {
-  var found = List<Char>()
-  for code in 0..=0x10ffff {
-    if Char.of(u32(code)) is some(char) and is_wanted(char) { found.push(char) }
-  }
-
-  found
-}
-
 test "a name is the same in capitals and in small letters, in every alphabet" {
   for letter in chars_where(char => unicode.is_upper(char) or unicode.is_lower(char)) {
     name = "a{letter}b"
@@ -192,7 +185,7 @@ test "a name is the same with any spaces between its words, or with marks that c
     expect is_same_name("La Paz", "La{space}Paz") and is_same_name("La Paz", "La {space}Paz")
   }
 
-  for mark in chars_where(char => unicode.is_default_ignorable(char)) {
+  for mark in pasted.marks {
     expect is_same_name("La Paz", "{mark} La {mark} P{mark}az{mark}")
   }
 }
