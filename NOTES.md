@@ -18,7 +18,7 @@
 5. On a date when I'm unavailable, a clash is reported if I'm working, held on pay, traveling or kept
    away from home, and otherwise none is.
 6. If a reshuffle changes any of my days, I'm on the list of who must be told. If it doesn't, I'm not.
-7. A date that I type in the usual form on an `unavailable` line either counts as unavailable or gets
+7. A date that looks like the usual form on an `unavailable` line either counts as unavailable or gets
    the line refused.
 8. No paid day, night away or trip is left out of the price or charged twice, and the figures add up
    to the cent. A price that's needed and isn't given is never taken as zero.
@@ -46,7 +46,10 @@
   numbers also ignore invisible marks, the kind and number of spaces between words, and whether an
   accented letter was typed as one character or two. The accent counts, but the dot on an i doesn't,
   so that İzmir, İZMİR and Izmir are one place. Scene numbers are printed in capitals.
+- An invisible mark is a character that Unicode calls default ignorable. A control character isn't one.
 - A field with nothing visible in it is blank.
+- A date that's meant to count, and isn't in a reason or a note, is refused if it has an invisible
+  mark or any hyphen but `-`.
 - A line ends at LF, CR or both. Any other kind of break in the middle of a line, such as a word
   processor's soft break, is refused, even in a comment.
 - Any other control character in a name, a place or a reason is printed as a stand-in.

@@ -77,8 +77,10 @@ A gap's number of days is a whole number, of at least 1. A performer's second `o
 even if it's the same.
 
 An `unavailable` line is refused if its reason has anything like `2027-03-12` in it, even a date that
-isn't real. Dates written in other ways in a reason, such as `back 13 March` or `12/03/2027`, are
-only words, and don't count as unavailable.
+isn't real. In looking for one, the invisible marks that come with pasted text don't count, and
+U+2010 and U+2011 (the non-breaking hyphen) are hyphens. Dates written in other ways in a reason, such
+as `back 13 March` or `12/03/2027`, or with en dashes or full-width digits, are only words, and don't
+count as unavailable.
 
 A `day` or `off` line is refused if its note is nothing but a date like `2027-03-07`, real or not. A
 note with anything more in it, such as `was 2027-03-04` or `2027-03-06..2027-03-07`, is only a note,
