@@ -1466,3 +1466,11 @@ test "a pasted date in a reason is refused, as a typed one is" with scenarios {
     "rules.txt:5: a reason can't have a date in it: write a range as in 2027-03-10..2027-03-12",
   )
 }
+
+test "a pasted date is refused as a note, as a typed one is" with scenarios {
+  check_refused(
+    mara_and_tomas + "unavailable | 2 | 2027-03-08\n",
+    "day | 2027-03-05\noff | 2027-03-06 | \u{200e}2027-03-07\nday\nscene | 1 | 1 | 2\n",
+    "schedule.txt:2: a note can't be just a date: each day needs a line of its own",
+  )
+}
