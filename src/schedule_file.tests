@@ -58,8 +58,20 @@ test "a note with more in it, or with a date in another form, stays a note" {
     "2027-3-4",
     "2027/03/04",
     "04-03-2027",
+    "2027–03–04",
+    "２０２７-０３-０４",
   )
   expect refusal("{monday}{each("day", "off")} | | {note}") == "accepted"
+}
+
+test "a note that looks like nothing but a date is refused, and one with more in it isn't" {
+  start = "{monday}{each("day", "off")} | |"
+  for date in pasted.dates_like("2027-03-03") {
+    expect refusal("{start} {date}")
+      == "2: a note can't be just a date: each day needs a line of its own"
+    expect refusal("{start} was {date}") == "accepted"
+    expect refusal("{start} {date}?") == "accepted"
+  }
 }
 
 test "a scene's description may be a date" {
