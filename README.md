@@ -82,9 +82,9 @@ U+2010 and U+2011 (the non-breaking hyphen) are hyphens. Dates written in other 
 as `back 13 March` or `12/03/2027`, or with en dashes or full-width digits, are only words, and don't
 count as unavailable.
 
-A `day` or `off` line is refused if its note is nothing but a date like `2027-03-07`, real or not. A
-note with anything more in it, such as `was 2027-03-04` or `2027-03-06..2027-03-07`, is only a note,
-and its line is still one day.
+A `day` or `off` line is refused if its note is nothing but a date like `2027-03-07`, real or not,
+with the same allowance for marks and hyphens. A note with anything more in it, such as
+`was 2027-03-04` or `2027-03-06..2027-03-07`, is only a note, and its line is still one day.
 
 Write each place and each scene number the same way throughout, since nothing warns of a second
 spelling. `Lisboa` and `Lisbon` are two places, so a home in one brings paid travel days, and can

@@ -63,13 +63,13 @@ const date_form = "0000-00-00"
 // How the text looks on screen, with 0 for each digit. U+2010 and U+2011 look just like a hyphen.
 fn visible_form(text: Str) -> List<u8> {
   visible = names.without_marks(text).replace("\u{2010}", "-").replace("\u{2011}", "-")
-  visible.bytes.map(byte => if byte.is_digit() { '0' } else { byte })
+  unicode.trim(visible).bytes.map(byte => if byte.is_digit() { '0' } else { byte })
 }
 
 // Looks for anything that's written like a date, whether or not it's a real one.
 pub fn has_date(text: Str) -> Bool { visible_form(text).contains(date_form) }
 
-pub fn is_only_date(text: Str) -> Bool { text.size == date_form.size and has_date(text) }
+pub fn is_only_date(text: Str) -> Bool { visible_form(text) == date_form.bytes }
 
 pub fn Line.cast_number(self, text: Str) -> Int {
   text.parse_digits(10) else fail @mistake("\"{text}\" isn't a cast number")
