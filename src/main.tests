@@ -1474,3 +1474,11 @@ test "a pasted date is refused as a note, as a typed one is" with scenarios {
     "schedule.txt:2: a note can't be just a date: each day needs a line of its own",
   )
 }
+
+test "a comment after a home is refused, and isn't taken for another place" with scenarios {
+  check_refused(
+    mara_and_tomas + "cast | 3 | Ines | London # local\n",
+    "day | 2027-03-02\nscene | 1 | 1 | 3\n",
+    "rules.txt:5: a place can't have # in it: a comment needs a line of its own",
+  )
+}
