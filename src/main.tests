@@ -1482,3 +1482,21 @@ test "a comment after a home is refused, and isn't taken for another place" with
     "rules.txt:5: a place can't have # in it: a comment needs a line of its own",
   )
 }
+
+test "a comment is refused after every kind of place" with scenarios {
+  place = each("Rome # by air", "Rome#", "# Rome")
+  advice = "a place can't have # in it: a comment needs a line of its own"
+  if each(true, false) {
+    check_refused(mara_and_tomas, "move | 2027-03-01 | {place}", "schedule.txt:1: {advice}")
+    return
+  }
+
+  production = each(
+    "base | {place}\nminimum gap | 4 | calendar days",
+    "cast | 3 | Ines | {place}\n{mara_and_tomas}",
+    "per diem | {place} | 5\n{mara_and_tomas}",
+    "fare | {place} | Oslo | 5\n{mara_and_tomas}",
+    "fare | Oslo | {place} | 5\n{mara_and_tomas}",
+  )
+  check_refused(production, both_on_thursday, "rules.txt:1: {advice}")
+}
