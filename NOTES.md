@@ -26,6 +26,7 @@
 10. If I needn't be told of a reshuffle, my price doesn't change.
 11. I'm never released for a gap that's shorter than my own gap.
 12. My own gap changes nobody else's days or price.
+13. A comment never becomes part of a place.
 
 ## Other rules that a user would notice
 - A gap that meets the minimum, and their own gap if they have one, always releases someone who isn't

@@ -86,6 +86,10 @@ A `day` or `off` line is refused if its note is nothing but a date like `2027-03
 with the same allowance for marks and hyphens. A note with anything more in it, such as
 `was 2027-03-04` or `2027-03-06..2027-03-07`, is only a note, and its line is still one day.
 
+A comment needs a line of its own. A line is refused if a place on it has `#` in it, whether that's
+the base, a home, a move, a per diem or a fare. Names such as `Cop #2`, descriptions, notes and
+reasons may have `#`, and what follows it is part of them.
+
 Write each place and each scene number the same way throughout, since nothing warns of a second
 spelling. `Lisboa` and `Lisbon` are two places, so a home in one brings paid travel days, and can
 bring clashes, for work in the other. `7` and `07` are two scenes, as are `7A` and `7 A`, so the
@@ -136,6 +140,7 @@ files before that, and printing the right letters, names and numbers after it, a
 - Nobody has to be in two places, at work or at home, without a travel day between.
 - Working out a performer's days can't crash, even if they travel before the schedule starts or after
   it ends.
+- No place has `#` in its name, so a comment is never part of one.
 
 **Pages**
 - The pages of a day, of a performer and of the schedule are the exact sums of their scenes' eighths.

@@ -1500,3 +1500,42 @@ test "a comment is refused after every kind of place" with scenarios {
   )
   check_refused(production, both_on_thursday, "rules.txt:1: {advice}")
 }
+
+test "a name, a reason, a note and a description may have # in them" with scenarios {
+  with_files(() => {
+    write_file(
+      "rules.txt",
+      """
+        base | London
+        minimum gap | 4 | calendar days
+        cast | 1 | Mara
+        cast | 2 | Cop #2
+        unavailable | 2 | 2027-03-11 | tour #3
+        rate | 1 | 1000 | 1000
+        rate | 2 | 0 | 0
+        """,
+    )
+    write_file(
+      "schedule.txt",
+      """
+        day | 2027-03-10 | was \u{200e}2027-03-04
+        scene | 1 | 1 | 1 | INT. ROOM #12
+        day |  | unit #2
+        scene | 2 | 1 | 1, 2
+        """,
+    )
+    expect run_command("--cost rules.txt schedule.txt") == CommandResult {
+      exit_code: 1,
+      stdout: """
+        Cast      Paid     Fees  Nights  Per diem  Trips  Fares    Total
+        1 Mara       2  1000.00       0      0.00      0   0.00  1000.00
+        2 Cop #2     1     0.00       0      0.00      0   0.00     0.00
+        Total        3  1000.00       0      0.00      0   0.00  1000.00
+
+        Clashes: 1
+          2 Cop #2: work on Thu 2027-03-11, but unavailable (tour #3)
+
+        """,
+    }
+  })
+}

@@ -83,7 +83,7 @@ fn parse_per_diems(all: [Line]) -> Map<Text, Amount> {
   for line in all {
     if line.keyword != "per diem" { continue }
     line.check_form("per diem | PLACE | AMOUNT", 2, 2)
-    place = Place.named(line.field(0))
+    place = places.parse(line, line.field(0))
     if per_diems.has(place.key) {
       fail line.mistake("the per diem for {place.name} is given twice")
     }
@@ -99,7 +99,7 @@ fn parse_fares(all: [Line]) -> Map<(Text, Text), Amount> {
   for line in all {
     if line.keyword != "fare" { continue }
     line.check_form("fare | PLACE | PLACE | AMOUNT", 3, 3)
-    (from, to) = (Place.named(line.field(0)), Place.named(line.field(1)))
+    (from, to) = (places.parse(line, line.field(0)), places.parse(line, line.field(1)))
     if from.key == to.key { fail line.mistake("this fare is from {from.name} to itself") }
     if fares.has(route(from, to)) {
       fail line.mistake("the fare between {from.name} and {to.name} is given twice")

@@ -30,7 +30,8 @@ test "hold and travel pay are whole percentages, and each defaults to 100" {
 
 test "places are compared as elsewhere, and a fare is for either direction" {
   given = read("per diem | İZMİR | 65.50\nfare | new  york | İzmir | 220")
-  (izmir, new_york) = (Place.named("Izmir"), Place.named("New York"))
+  line = Line { number: 1, keyword: "fare", fields: [] }
+  (izmir, new_york) = (places.parse(line, "Izmir"), places.parse(line, "New York"))
   expect given.per_diems.get(izmir.key) == 6_550
   expect given.fares.get(each(route(izmir, new_york), route(new_york, izmir))) == 22_000
 }

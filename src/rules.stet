@@ -82,7 +82,7 @@ pub fn listed_number(cast: Map<Int, Performer>, line: Line, text: Str) -> Int {
 fn parse_base(all: [Line]) -> Place {
   line = setting(all, "base") else fail Mistake { message: "there's no \"base\" line" }
   line.check_form("base | PLACE", 1, 1)
-  Place.named(line.field(0))
+  places.parse(line, line.field(0))
 }
 
 fn parse_cast(all: [Line], base: Place) -> Map<Int, Performer> {
@@ -96,7 +96,7 @@ fn parse_cast(all: [Line], base: Place) -> Map<Int, Performer> {
     line.check_form("cast | NUMBER | NAME | HOME", 2, 3)
     number = line.cast_number(line.field(0))
     if not numbers.add(number) { fail line.mistake("cast number {number} is listed twice") }
-    home = if line.field(2).is_empty() { base } else { Place.named(line.field(2)) }
+    home = if line.field(2).is_empty() { base } else { places.parse(line, line.field(2)) }
     performers.push(Performer { number, name: line.field(1), home })
   }
 

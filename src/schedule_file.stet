@@ -79,7 +79,7 @@ fn parse_day(line: Line, place: Place) -> Day {
         fail line.mistake("expected \"move | DATE | PLACE\", where DATE may be blank")
       }
 
-      destination = Place.named(line.field(1))
+      destination = places.parse(line, line.field(1))
       if destination.key == place.key {
         fail line.mistake("the company is already in {place.name}")
       }
