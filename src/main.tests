@@ -1539,3 +1539,11 @@ test "a name, a reason, a note and a description may have # in them" with scenar
     }
   })
 }
+
+test "a weekly rate of 0 is refused, and doesn't make a performer free" with scenarios {
+  check_refused(
+    mara_and_tomas + "rate | 1 | 1000 | 0\nrate | 2 | 450\n",
+    both_on_thursday,
+    "rules.txt:5: the weekly rate is less than the day rate: it may be left out if there's none",
+  )
+}
