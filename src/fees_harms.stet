@@ -1,5 +1,6 @@
-// What must never happen to a performer's fees: a day that's left out or paid twice, or a cheaper
-// choice of weeks. These claims say nothing of how the weeks are chosen.
+// What must never happen to a performer's fees: a day that's left out or paid twice, a cheaper
+// choice of weeks, or work for less than a day's pay. These claims say nothing of how the weeks are
+// chosen.
 import ./booking { Status }
 import ./fees
 import ./fees_spec { cost_with, is_covered, least_until, left_over, singles_due }
@@ -32,11 +33,20 @@ pub proof fn pays_each_day_once(statuses: [Status], rate: Rate, given: Prices) {
   }
 }
 
+// Whoever works gets at least their day rate, whatever else the rules say.
+pub proof fn work_earns_the_day_rate(statuses: [Status], rate: Rate, given: Prices) {
+  claim if statuses.has(:work) { fees.total(statuses, rate, given) >= rate.daily }
+
+  if statuses.find(:work) is some(at) and rate.weekly is some(weekly) {
+    costs_a_day_or_a_week(singles_due(statuses, rate, given), weekly, at, statuses.size)
+  }
+}
+
 spec fn are_apart(weeks: [Int]) -> Bool {
   every at in 1..weeks.size { weeks[at - 1] + 7 <= weeks[at] }
 }
 
-// The rest are steps in those two proofs.
+// The rest are steps in those proofs.
 
 spec fn best_weeks(singles: [Int], weekly: Int, end: Int) -> [Int] {
   claim every start in result { start + 7 <= end }
@@ -84,4 +94,14 @@ proof fn is_least(singles: [Int], weekly: Int, weeks: [Int], end: Int) {
   } else {
     is_least(singles, weekly, weeks, end - 1)
   }
+}
+
+proof fn costs_a_day_or_a_week(singles: [Int], weekly: Int, at: Int, end: Int) {
+  require weekly >= 0, 0 <= at < singles.size, every single in singles { single >= 0 }
+  claim least_until(singles, weekly, end) >= if at < end { min(singles[at], weekly) } else { 0 }
+  decreases max(end, 0)
+
+  if end <= 0 { return }
+  costs_a_day_or_a_week(singles, weekly, at, end - 1)
+  costs_a_day_or_a_week(singles, weekly, at, end - 7)
 }

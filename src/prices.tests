@@ -16,6 +16,18 @@ test "a rate has a day rate, and may have a weekly one" {
   expect rates[1] == Rate { daily: 9_995, weekly: none }
 }
 
+test "a weekly rate is refused exactly when it's less than the day rate" {
+  amounts = [0, 1, 99, 100, 900, 100_000, 999_999_998, 999_999_999]
+  (daily, weekly) = (each(amounts), each(amounts))
+  text = "rate | 1 | {money.show(daily)} | {money.show(weekly)}"
+  if weekly < daily {
+    expect refusal(text)
+      == "1: the weekly rate is less than the day rate: it may be left out if there's none"
+  } else {
+    expect read(text).rates[1] == Rate { daily, weekly }
+  }
+}
+
 test "hold and travel pay are whole percentages, and each defaults to 100" {
   percent = each(0, 50, 100)
   held = read("Hold Pay | {percent}")
