@@ -27,6 +27,7 @@
 11. I'm never released for a gap that's shorter than my own gap.
 12. My own gap changes nobody else's days or price.
 13. A comment never becomes part of a place.
+14. If I work, my fees are at least my day rate.
 
 ## Other rules that a user would notice
 - A gap that meets the minimum, and their own gap if they have one, always releases someone who isn't

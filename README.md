@@ -71,7 +71,9 @@ later date, if it's given, has to be the right one. Notes, descriptions and a sc
 optional.
 
 An amount is digits, with no decimals or exactly two, from 0 to 9999999.99. A price that's given
-twice is refused, and so is a fare from a place to itself.
+twice is refused, and so is a fare from a place to itself. A `rate` line is refused if its weekly rate
+is less than its day rate, so leave the weekly rate out if there's none. An equal one is accepted,
+even if both are 0.
 
 A gap's number of days is a whole number, of at least 1. A performer's second `own gap` is refused,
 even if it's the same.
@@ -168,6 +170,7 @@ files before that, and printing the right letters, names and numbers after it, a
 **Prices**
 - The fees pay for each work, hold and travel day once: singly, rounded as above, or in one of some
   weeks that don't overlap. No other weeks, on any dates, would cost less.
+- If you work, your fees are at least your day rate.
 - Each travel day is counted and charged as one trip, and each night away as one night, at the fare
   or per diem for its places. The trip after a drop or a finish goes home, any other goes to the
   next work, and none goes from a place to itself.

@@ -17,7 +17,7 @@ fn fees_for(days: Str, daily: Amount, weekly: Amount? = none, hold_pay: Percent 
 test "singly, a work day costs the day rate, and a hold or travel day its percentage" {
   expect fees_for("TWH/WT..W", 1000) == 750 + 1000 + 500 + 1000 + 750 + 1000
   expect fees_for("WHW", 1000, hold_pay: 0) == 2000
-  expect fees_for("", 1000, weekly: 1) == 0
+  expect fees_for("", 1000, weekly: 1000) == 0
 }
 
 test "each day is rounded by itself, half up" {
@@ -42,8 +42,8 @@ test "a week starts wherever it saves the most" {
 
 test "a week is used only if it's cheaper, even for one day" {
   expect fees_for("WWWWWWW", 100, weekly: 701) == 700
-  expect fees_for("W", 100, weekly: 60) == 60
-  expect fees_for("WWWWWWWW", 100, weekly: 0) == 0
+  expect cheapest([100], 60) == 60
+  expect cheapest(List.filled(8, 100), 0) == 0
 }
 
 // Tries every set of up to `weeks` more weeks that start on `from` or later, even ones that

@@ -261,7 +261,7 @@ pub type Cents = Int where 0 <= it <= 999_999_999
 pub type Percent = Int where 0 <= it <= 100
 
 // Each performer has a rate. Each town has a per diem, and a fare for the trip between the other
-// two.
+// two. A weekly rate that's less than its day rate is refused.
 pub data Tariff {
   daily: [Cents; 2],
   weekly: [Cents?; 2],
@@ -269,7 +269,7 @@ pub data Tariff {
   travel_pay: Percent,
   per_diems: [Cents; 3],
   fares: [Cents; 3],
-}
+} where every who in 0..2 { (weekly[who] else daily[who]) >= daily[who] }
 
 pub fn show_cents(cents: Int) -> Text {
   digits = cents.zero_pad(3)
@@ -325,7 +325,7 @@ pub fn Shoot.bill(self, terms: Terms, tariff: Tariff, who: Int) -> List<Int> {
   [paid.size, fees, nights.size, nights.sum(), trips.size, trips.sum(), total]
 }
 
-// A week costs up to seven days' pay, so that it's sometimes worth it and sometimes not.
+// A week costs from one to seven days' pay, so that it's sometimes worth it and sometimes not.
 pub fn random_tariff(edit rng: random.Rng) -> Tariff {
   var tariff = Tariff {
     daily: [0; 2],
@@ -337,8 +337,9 @@ pub fn random_tariff(edit rng: random.Rng) -> Tariff {
   }
 
   for who in 0..2 {
-    tariff.daily[who] = rng.below(100_000)
-    if rng.below(4) > 0 { tariff.weekly[who] = rng.below(7 * tariff.daily[who] + 1) }
+    daily = rng.below(100_000)
+    tariff.daily[who] = daily
+    if rng.below(4) > 0 { tariff.weekly[who] = daily + rng.below(6 * daily + 1) }
   }
 
   for town in 0..3 {

@@ -6,7 +6,8 @@ import ./rules { Performer }
 
 pub type Percent = Int where 0 <= it <= 100
 
-pub data Rate { daily: Amount, weekly: Amount? }
+// A week that cost less than a day would undercut every work day, and at 0 would make them free.
+pub data Rate { daily: Amount, weekly: Amount? } where (weekly else daily) >= daily
 
 // `rates` is keyed by cast number, `per_diems` by a place's key and `fares` by `route`.
 pub data Prices {
@@ -62,6 +63,12 @@ fn parse_rates(all: [Line], cast: Map<Int, Performer>) -> Map<Int, Rate> {
       none
     } else {
       parse_amount(line, line.field(2))
+    }
+
+    if weekly is some(amount) and amount < daily {
+      fail line.mistake(
+        "the weekly rate is less than the day rate: it may be left out if there's none"
+      )
     }
 
     rates[number] = Rate { daily, weekly }

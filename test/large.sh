@@ -73,8 +73,9 @@ grep -qxF 'Clashes: 200004' out
 [ "$(grep -c '^  1 Ann: day off in Rome on ' out)" = 200000 ]
 
 # Her night is in Rome from the move until she finishes. Three weeks cover her four paid days.
-printf 'rate | 1 | 9999999.99 | 1\nper diem | Rome | 9999999.99\nfare | Rome | London | 1\n' >> rules
+echo 'rate | 1 | 9999999.99 | 9999999.99' >> rules
+printf 'per diem | Rome | 9999999.99\nfare | Rome | London | 1\n' >> rules
 code=0
 "$PROGRAM" --cost rules hold > out || code=$?
 [ "$code" = 1 ]
-has_row '1 Ann 4 3.00 200002 2000019997999.98 2 2.00 2000019998004.98'
+has_row '1 Ann 4 29999999.97 200002 2000019997999.98 2 2.00 2000049998001.95'
