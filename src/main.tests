@@ -1547,3 +1547,42 @@ test "a weekly rate of 0 is refused, and doesn't make a performer free" with sce
     "rules.txt:5: the weekly rate is less than the day rate: it may be left out if there's none",
   )
 }
+
+test "a line that looks blank is ignored in either file" with scenarios {
+  with_files(() => {
+    write_file(
+      "rules.txt",
+      "base | London\n \u{200e} \u{200b}\nminimum gap | 4 | calendar days\ncast | 1 | Mara\ncast | 2 | Tomas\n",
+    )
+    write_file("schedule.txt", "day | 2027-03-10\nscene | 1 | 1 | 1, 2\n\u{200b}\nday\n")
+    expect run_command("rules.txt schedule.txt") == CommandResult {
+      stdout: """
+        Mar 2027  Wed 10  Thu 11
+        Day       1       2
+        Pages     1       0
+        1 Mara    SWF
+        2 Tomas   SWF
+
+        S start, W work, F finish, H hold, T travel, D drop (released), P pickup
+        / unpaid day off, ! clash with an unavailable date
+
+        Cast     Start       Finish      Work  Hold  Travel  Paid  Pages
+        1 Mara   2027-03-10  2027-03-10     1     0       0     1      1
+        2 Tomas  2027-03-10  2027-03-10     1     0       0     1      1
+
+        Shoot days: 2. Scenes: 1. Pages: 1.
+
+        Clashes: none.
+
+        """,
+    }
+  })
+}
+
+test "a line that looks blank still counts in line numbers" with scenarios {
+  check_refused(
+    mara_and_tomas + "cast | 3 | Ines | Lisbon\n",
+    "day | 2027-03-01\n\u{200b}\nmove |  | Lisbon # by air\nday\nscene | 1 | 1 | 3\n",
+    "schedule.txt:3: a place can't have # in it: a comment needs a line of its own",
+  )
+}
