@@ -1,3 +1,5 @@
+import ./pasted
+
 test "comments, blank lines and the spaces around fields are left out" {
   expect split("\u{feff}# Cast\r\n\r\n Cast | 1 |\u{a0}Ann \r\n# Days\rday") == [
     Line { number: 3, keyword: "cast", fields: ["1", "Ann"] },
@@ -37,4 +39,35 @@ test "a break at either end of a line, or a space anywhere, does no harm" {
   expect split("{edge}# A{space}note{edge}\n{edge}cast |{space}Ann{space}Lee{edge}\n{edge}")
       .map(line => (line.keyword, line.fields))
     == [("cast", ["Ann{space}Lee"])]
+}
+
+// Adds the line at each position in a file. Only the later lines' numbers may change.
+fn check_is_ignored(blank: Str, first_line: Str) {
+  file: List<Text> = [first_line, "# A note", "scene | 1 | 1"]
+  plain = split(file.join("\n"))
+  for at in 0..=file.size {
+    var longer = copy file
+    longer.insert(at, blank)
+    moved = plain.map(line => Line { ..line, number: line.number + 1 })
+    above = plain.count(line => line.number <= at)
+    expect split(longer.join("\n")) == plain[..above] + moved[above..]
+  }
+}
+
+test "adding a line of any one invisible mark changes nothing but line numbers" {
+  for mark in pasted.marks { check_is_ignored("{mark}", "day") }
+}
+
+test "any mix of spaces and marks is a blank line, even above a byte-order mark" {
+  first_line = each("day", "\u{feff}day", "\u{feff}# Days")
+  mark = each("", "\u{200b}", "\u{feff}")
+  for space in spaces + breaks.filter(char => char is not '\n' | '\r') {
+    check_is_ignored("{mark}{space}{mark}", first_line)
+    check_is_ignored("{space}{mark}{space}", first_line)
+  }
+}
+
+test "a line with more than spaces and marks on it isn't blank" {
+  line = each("\u{200b}x", "\u{200b}|", "\u{200b}# A note", "\u{feff}day", "\u{1a}")
+  expect split("{each("day", "# Days")}\n{line}").last()?.number == 2
 }
