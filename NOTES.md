@@ -28,6 +28,7 @@
 12. My own gap changes nobody else's days or price.
 13. A comment never becomes part of a place.
 14. If I work, my fees are at least my day rate.
+15. Adding a line that looks blank never changes a report.
 
 ## Other rules that a user would notice
 - A gap that meets the minimum, and their own gap if they have one, always releases someone who isn't
@@ -53,7 +54,9 @@
 - A date that's meant to count, and isn't in a reason or a note, is refused if it has an invisible
   mark or any hyphen but `-`.
 - A line ends at LF, CR or both. Any other kind of break in the middle of a line, such as a word
-  processor's soft break, is refused, even in a comment.
+  processor's soft break, is refused, even in a comment. In a line that looks blank, it's a space.
+- A byte-order mark may start the first line that isn't blank. Any other invisible mark before a
+  keyword or a comment's `#` gets the line refused.
 - Any other control character in a name, a place or a reason is printed as a stand-in.
 - A scene may be 0 pages long, and may have any number of parts. `11/8` is a length, but `1/2` and
   `1 11/8` aren't.

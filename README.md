@@ -42,6 +42,7 @@ as with `| head`, ends it quietly with 141.
 
 ## The files
 Both are UTF-8 text, with `|` between fields. Blank lines and lines that start with `#` are ignored.
+A line with nothing but spaces and invisible marks is blank. It still counts in line numbers.
 
 | In the rules | Means |
 |-|-|

@@ -9,19 +9,23 @@ pub data Mistake { line: Int? = none, message: Text }
 // `keyword` is the first field, in lower case, and `fields` are the rest.
 pub data Line { number: Int, keyword: Text, fields: List<Text> }
 
-// Leaves out blank lines, and comments, which start with #.
+// Leaves out lines that look blank, and comments, which start with #.
 pub fn split(text: Str) -> List<Line> {
   // A lone CR has to end a line too, or a comment would swallow what follows it.
-  unified = text.trim_prefix("\u{feff}").replace("\r\n", "\n").replace("\r", "\n")
-  var found = List<Line>()
+  unified = text.replace("\r\n", "\n").replace("\r", "\n")
+  var found = List<Line>(), is_first = true
   for index, line in unified.lines() {
-    trimmed = unicode.trim(line)
+    if names.is_blank(line) { continue }
+
+    // The first line may start with a byte-order mark, even if blank lines were put above it.
+    trimmed = unicode.trim(if is_first { line.trim_prefix("\u{feff}") } else { line })
+    is_first = false
     if trimmed.chars.any(char => is_soft_break(char)) {
       message = "this line has a soft line break in it: use an ordinary one, or a space"
       fail Mistake { line: index + 1, message }
     }
 
-    if trimmed.is_empty() or trimmed.starts_with("#") { continue }
+    if trimmed.starts_with("#") { continue }
     var fields = List<Text>()
     for field in trimmed.split('|') {
       fields.push(if names.is_blank(field) { "" } else { unicode.trim(field) })
