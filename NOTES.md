@@ -1,13 +1,7 @@
 # Notes
 
 ## Open questions about the spec
-- **May an own gap release someone for less than the production's minimum?** The ticket for
-  `own gap` releases a performer for any gap that meets their own. SPEC.md and rule 2 forbid a
-  release below the production's minimum, and the ticket doesn't mention that. So for now a release
-  has to meet both. With `minimum gap | 4 | calendar days` and `own gap | 2 | 2 | calendar days`,
-  performer 2 is still held, and paid, through three free days. It can also happen when the own gap
-  is the larger number: 10 calendar days may have fewer than 8 shoot days. If the contract should
-  replace the minimum, SPEC.md and rule 2 have to change.
+None.
 
 ## Rules that must always hold
 1. I'm down to work on every day that has one of my scenes, and on no other.
@@ -24,7 +18,8 @@
    to the cent. A price that's needed and isn't given is never taken as zero.
 9. No other choice of weeks would give a performer lower fees.
 10. If I needn't be told of a reshuffle, my price doesn't change.
-11. I'm never released for a gap that's shorter than my own gap.
+11. I'm never released for a gap that's shorter than my own gap, and my own gap never releases me for
+    less than the production's minimum.
 12. My own gap changes nobody else's days or price.
 13. A comment never becomes part of a place.
 14. If I work, my fees are at least my day rate.
