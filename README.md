@@ -98,6 +98,14 @@ spelling. `Lisboa` and `Lisbon` are two places, so a home in one brings paid tra
 bring clashes, for work in the other. `7` and `07` are two scenes, as are `7A` and `7 A`, so the
 pages of both are counted.
 
+Nothing warns of these either:
+- A schedule that's trimmed to the days still to shoot starts at the base. If the company is
+  elsewhere by then, it needs a `move` first, dated the day before.
+- An unavailable date outside the schedule, as in the wrong year, is never mentioned. Travel on the
+  day before or after the schedule can still clash.
+- A lost scene, a cast that's typed as a description (`scene | 1 | 1 | | 1, 2`) or a file that's cut
+  short can pass unnoticed.
+
 ## Holds and travel
 - The days between two work days are a gap. A performer is released if it meets the minimum, and held
   otherwise. Someone who's kept is always held, even if they have an own gap.
@@ -186,10 +194,11 @@ files before that, and printing the right letters, names and numbers after it, a
 
 **Only tested**
 - Reading the files: which file is which, and how their text becomes dates, lengths, places, scene
-  numbers, casts, rules and prices. That includes which spellings are the same place or scene, and
-  that an `own gap` line goes to its performer alone.
+  numbers, casts, rules and prices. That includes which spellings are the same place or scene,
+  that an `own gap` line goes to its performer alone, and that a line that looks blank is ignored.
 - That sound files get a report, with no crash or refusal, and that bad input exits with 2. That
-  includes refusing a date in a reason or as a note, and naming a missing price.
+  includes refusing a date in a reason or as a note, the refusals for a `#` in a place and for a low
+  weekly rate, and naming a missing price.
 - What the reports print: the chart, each performer's totals (`Paid` too), the names after
   `Must be told`, each notice's dates and each clash's wording.
 - The `--cost` tables: which figure goes in which cell, how it's written, the differences between
