@@ -203,6 +203,8 @@ proof fn arrives_alike(
   goes_home_or_to_work(old_plan, before, policy, at)
   spec next = at + 1 + (before.statuses[at + 1..].find(:work) else 0)
   is_paid_alike(old_plan, before, new_plan, after, at)
+
+  // The next work day is the same in both schedules, and so is the place where the trip ends.
   is_paid_alike(old_plan, before, new_plan, after, next)
   prove every between in at + 1 + shift..next + shift { not is_trip(after, between) } by {
     is_paid_alike(old_plan, before, new_plan, after, between - shift)

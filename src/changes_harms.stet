@@ -96,6 +96,7 @@ pub proof fn is_left_in_peace(
     pages_of(scenes_on(old_plan, performer.number, day), scene)
       == pages_of(scenes_on(new_plan, performer.number, day), scene)
   } by {
+    // A scene's pages on a day are a sum, which doesn't depend on the order of the calls.
     ignores_order(
       scenes_on(old_plan, performer.number, day),
       scenes_on(new_plan, performer.number, day),
