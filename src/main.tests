@@ -3,67 +3,32 @@ import random
 import zone
 import server/scenarios { CommandResult, run_command, write_file }
 import ./model { Offset, Shoot, Step, Strip, Tariff, Terms }
+import ./samples { rules_for, sample_rules, sample_schedule }
 
-const rules_text = """
-  base | London
-  minimum gap | 3 | shoot days
-  cast | 1 | Ann
-  cast | 2 | Bo
-  cast | 3 | Cy
-  """
+// Runs main on files that hold these texts, and are named rules.txt, schedule.txt and revised.txt.
+pub fn run_dood(
+  production: Str,
+  plan: Str,
+  revised: Str? = none,
+  flags: Str = "",
+) -> CommandResult {
+  var files: List<(Str, [u8])> = [("rules.txt", production.bytes), ("schedule.txt", plan.bytes)]
+  if revised is some(text) { files.push(("revised.txt", text.bytes)) }
+  var outcome = CommandResult {}
+  scenarios.run(main, autostart: false, files: files, () => {
+    outcome = run_command("{flags} {files.map(((name, _)) => name).join(" ")}")
+  })
 
-const schedule_text = """
-  day | 2027-04-29
-  scene | 1 | 7/8 | 1, 2
-  scene | 2 | 1 3/8 of 2 | 1
-  day
-  scene | 2 | 5/8 of 2 | 1
-  move | | Rome
-  off
-  day
-  scene | 3 | 1 4/8 | 2
-  """
-
-fn with_files(scene: fn()) {
-  files = [("rules", rules_text), ("plan", schedule_text)]
-  scenarios.run(main, autostart: false, files: files.map(x => (x.0, x.1.bytes)), scene)
+  outcome
 }
 
-fn refused(message: Str) -> CommandResult {
+pub fn refused(message: Str) -> CommandResult {
   CommandResult { exit_code: 2, stderr: "dood: {message}\n" }
 }
 
-test "the chart has a block for each week, and then the totals" with scenarios {
-  with_files(() => {
-    expect run_command("rules plan") == CommandResult {
-      stdout: """
-        Apr 2027  Thu 29  Fri 30  Sat 01  Sun 02
-        Day       1       2       move    off
-        Pages     2 2/8   5/8
-        1 Ann     SW      WF
-        2 Bo      SW      H       T       /
-        Move to Rome on 2027-05-01.
-
-        May 2027  Mon 03  Tue 04
-        Day       3       off
-        Pages     1 4/8
-        2 Bo      WF      T
-
-        S start, W work, F finish, H hold, T travel, D drop (released), P pickup
-        / unpaid day off, ! clash with an unavailable date
-
-        Cast   Start       Finish      Work  Hold  Travel  Paid  Pages
-        1 Ann  2027-04-29  2027-04-30     2     0       0     2  2 7/8
-        2 Bo   2027-04-29  2027-05-03     2     1       2     5  2 3/8
-        3 Cy   -           -              0     0       0     0      0
-
-        Shoot days: 3. Scenes: 3. Pages: 4 3/8.
-
-        Clashes: none.
-
-        """,
-    }
-  })
+fn with_files(scene: fn()) {
+  files = [("rules", sample_rules), ("plan", sample_schedule)]
+  scenarios.run(main, autostart: false, files: files.map(x => (x.0, x.1.bytes)), scene)
 }
 
 test "bad input is named, and nothing else is printed" with scenarios {
@@ -84,7 +49,7 @@ test "work, hold, travel and a day off away from home all clash, but a free day 
     write_file(
       "busy",
       """
-        {rules_text}
+        {sample_rules}
         unavailable | 1 | 2027-05-01..9999-12-31
         unavailable | 2 | 2027-04-30 .. 2027-05-03 | wedding
         unavailable | 2 | 2027-05-03 | dentist
@@ -108,8 +73,8 @@ test "work, hold, travel and a day off away from home all clash, but a free day 
 
 test "a comparison lists both schedules' clashes, and fails only if one remains" with scenarios {
   with_files(() => {
-    write_file("busy", "{rules_text}\nunavailable | 3 | 2027-05-03")
-    write_file("revised", schedule_text + ", 3")
+    write_file("busy", "{sample_rules}unavailable | 3 | 2027-05-03")
+    write_file("revised", sample_schedule + ", 3")
     clash = "  3 Cy: work on Mon 2027-05-03, but unavailable\n"
 
     made = run_command("busy plan revised")
@@ -503,20 +468,20 @@ test "damaged input is refused or read, and never panics" (
   in_rules: Bool,
 ) {
   sound_rules = """
-    {rules_text}
+    {sample_rules}
     keep | 1
     own gap | 2 | 4 | calendar days
     unavailable | 2 | 2027-04-30..2027-05-03 | wedding
     """
   damage = if new_char is some(char) { "{char}" } else { "" }
-  sound = if in_rules { sound_rules[..] } else { schedule_text[..] }
+  sound = if in_rules { sound_rules[..] } else { sample_schedule[..] }
   at = Int(position) % sound.size
   damaged = "{sound[..at]}{damage}{sound[at + 1..]}"
 
   production = rules.parse(if in_rules { damaged[..] } else { sound_rules[..] }) catch _ { return }
-  plan = schedule_file.parse(schedule_text, production) catch _ { return }
+  plan = schedule_file.parse(sample_schedule, production) catch _ { return }
   revised = schedule_file.parse(
-    if in_rules { schedule_text[..] } else { damaged[..] },
+    if in_rules { sample_schedule[..] } else { damaged[..] },
     production,
   ) catch _ {
     return
@@ -524,19 +489,6 @@ test "damaged input is refused or read, and never panics" (
 
   expect day_out_of_days(revised, production).text.contains("Clashes")
   expect reshuffle(plan, revised, production).text.contains("Clashes now")
-}
-
-test "travel on the first and last days of the calendar is shown and compared" with scenarios {
-  with_files(() => {
-    write_file("abroad", "base | Oslo\nminimum gap | 1 | shoot days\ncast | 1 | Ann | Rome")
-    write_file("early", "day | 0000-01-02\nscene | 1 | 1 | 1")
-    write_file("late", "day | 9999-12-30\nscene | 1 | 1 | 1")
-    expect run_command("abroad early").stdout.starts_with("Jan 0000  Sat 01  Sun 02\n")
-    expect run_command("abroad late").stdout.contains("Dec 9999  Wed 29  Thu 30  Fri 31\n")
-    changed = run_command("abroad early late").stdout
-    expect changed.contains("  Sat 0000-01-01  travel -> free\n")
-    expect changed.contains("  Fri 9999-12-31  free -> travel\n")
-  })
 }
 
 test "everyone in a crowd scene is booked, and each of their clashes is reported" with scenarios {
@@ -575,7 +527,7 @@ test "control characters in the files never reach the terminal" with scenarios {
 test "a soft line break can't hide an unavailable date or a day off" with scenarios {
   with_files(() => {
     advice = "this line has a soft line break in it: use an ordinary one, or a space"
-    write_file("busy", "{rules_text}\n# Ann's wedding\u{2028}unavailable | 1 | 2027-04-29")
+    write_file("busy", "{sample_rules}# Ann's wedding\u{2028}unavailable | 1 | 2027-04-29")
     expect run_command("busy plan") == refused("busy:6: {advice}")
     write_file("soft", "day | 2027-03-01\nscene | 1 | 1 | 1 | INT. HALL\u{b}off\nday")
     expect run_command("rules soft") == refused("soft:2: {advice}")

@@ -1,0 +1,28 @@
+// Input files, and pieces of output, that the tests of several subjects share.
+
+// Returns rules with a base in London on line 1, the minimum gap on line 2, and then a line for
+// each performer, who's given as in "3 | Ines | Lisbon". More lines can be added at the end.
+pub fn rules_for(cast: [Str], gap: Str = "4 | calendar days") -> Text {
+  "base | London\nminimum gap | {gap}\n" + cast.map(fields => "cast | {fields}\n").join("")
+}
+
+pub const sample_rules = rules_for(["1 | Ann", "2 | Bo", "3 | Cy"], gap: "3 | shoot days")
+
+// Ann works in London. Bo starts there and is held until his scene in Rome. Cy has no scenes.
+pub const sample_schedule = """
+  day | 2027-04-29
+  scene | 1 | 7/8 | 1, 2
+  scene | 2 | 1 3/8 of 2 | 1
+  day
+  scene | 2 | 5/8 of 2 | 1
+  move | | Rome
+  off
+  day
+  scene | 3 | 1 4/8 | 2
+  """
+
+// This is written out, and not taken from chart.stet, so that a slip there is caught.
+pub const chart_key = """
+  S start, W work, F finish, H hold, T travel, D drop (released), P pickup
+  / unpaid day off, ! clash with an unavailable date
+  """
