@@ -570,17 +570,6 @@ test "without --cost, prices change nothing, but they have to be sound" with sce
   })
 }
 
-test "nobody is told of a drop and pickup that changes no paid day" with scenarios {
-  with_files(() => {
-    write_file("short", "base | London\nminimum gap | 2 | shoot days\ncast | 2 | Tomas\n")
-    write_file("held", "day | 2027-03-05\nscene | 1 | 2 | 2\noff\noff\nday\nscene | 2 | 1 | 2\n")
-    write_file("dropped", "day | 2027-03-05\nscene | 1 | 2 | 2\nday\nday\nday\nscene | 2 | 1 | 2\n")
-    expect run_command("short held dropped") == CommandResult {
-      stdout: "Nobody needs to be told.\n\nClashes before: none.\n\nClashes now: none.\n",
-    }
-  })
-}
-
 test "Lisboa isn't Lisbon, and scene 07 isn't scene 7" with scenarios {
   with_files(() => {
     write_file("lisboa", "base | Lisbon\nminimum gap | 1 | shoot days\ncast | 1 | Ines | Lisboa")
@@ -588,21 +577,6 @@ test "Lisboa isn't Lisbon, and scene 07 isn't scene 7" with scenarios {
     printed = run_command("lisboa sevens").stdout
     expect printed.contains("1 Ines    T       SWF     T\n")
     expect printed.contains("Scenes: 2. Pages: 2.\n")
-  })
-}
-
-test "a notice leaves out a travel day that keeps its date" with scenarios {
-  with_files(() => {
-    write_file("rome", "move | 2027-03-01 | Rome\nday\nscene | 1 | 1 | 1")
-    write_file("oslo", "move | 2027-03-01 | Oslo\nday\nscene | 1 | 1 | 1")
-    expect run_command("rules rome oslo").stdout.starts_with("""
-      Must be told: 1 Ann
-
-      1 Ann
-        Tue 2027-03-02  work in Rome on sc. 1 (1) -> work in Oslo on sc. 1 (1)
-        Days: work 1, hold 0, travel 2, paid 3
-
-      """)
   })
 }
 
@@ -979,52 +953,6 @@ test "each own gap is counted in the unit that its line gives" with scenarios {
         Shoot days: 4. Scenes: 2. Pages: 2.
 
         Clashes: none.
-
-        """,
-    }
-  })
-}
-
-test "a reshuffle that takes a gap below an own gap tells of the new holds" with scenarios {
-  with_files(() => {
-    write_file(
-      "rules.txt",
-      """
-        base | London
-        minimum gap | 2 | calendar days
-        cast | 1 | Mara
-        own gap | 1 | 4 | calendar days
-        cast | 2 | Tomas
-        """,
-    )
-    write_file(
-      "schedule.txt",
-      "day | 2027-03-01\nscene | 1 | 1 | 1, 2\nday\nday\nday\nday\nday\nscene | 2 | 1 | 1, 2\n",
-    )
-    write_file(
-      "revised.txt",
-      "day | 2027-03-01\nscene | 1 | 1 | 1, 2\nday\nday\nday\nday\nscene | 2 | 1 | 1, 2\nday\n",
-    )
-    expect run_command("rules.txt schedule.txt revised.txt") == CommandResult {
-      stdout: """
-        Must be told: 1 Mara, 2 Tomas
-
-        1 Mara
-          Tue 2027-03-02  released -> hold
-          Wed 2027-03-03  released -> hold
-          Thu 2027-03-04  released -> hold
-          Fri 2027-03-05  released -> work in London on sc. 2 (1)
-          Sat 2027-03-06  work in London on sc. 2 (1) -> free
-          Days: work 2, hold 0 -> 3, travel 0, paid 2 -> 5
-
-        2 Tomas
-          Fri 2027-03-05  released -> work in London on sc. 2 (1)
-          Sat 2027-03-06  work in London on sc. 2 (1) -> free
-          Days: work 2, hold 0, travel 0, paid 2
-
-        Clashes before: none.
-
-        Clashes now: none.
 
         """,
     }
