@@ -1,4 +1,7 @@
+import server/scenarios { CommandResult }
+import ./main { run_dood }
 import ./rules
+import ./samples { chart_key }
 import ./schedule_file
 
 // Returns one performer's codes, with a dot for a blank. In `pattern`, w is a day with one of their
@@ -116,4 +119,131 @@ test "an own gap never releases anyone for less than the production's minimum" {
   expect codes("w d o o d w", other_unit) == "SW H / / H WF"
   expect codes("w d d d w", other_unit) == "SW H H H WF"
   expect codes("w d o d d w", other_unit) == "SWD . . . . PWF"
+}
+
+test "an own gap holds only its performer, and someone who's kept stays held" with scenarios {
+  production = """
+    base | London
+    minimum gap | 2 | calendar days
+    cast | 1 | Mara
+    own gap | 1 | 4 | calendar days
+    cast | 2 | Tomas
+    own gap | 2 | 3 | calendar days
+    cast | 3 | Ines
+    cast | 4 | Porter
+    keep | 4
+    own gap | 4 | 3 | calendar days
+    """
+  plan =
+    "day | 2027-03-01\nscene | 1 | 1 | 1, 2, 3, 4\nday\nday\nday\nday\nscene | 2 | 1 | 1, 2, 3, 4\n"
+  expect run_dood(production, plan) == CommandResult {
+    stdout: """
+      Mar 2027  Mon 01  Tue 02  Wed 03  Thu 04  Fri 05
+      Day       1       2       3       4       5
+      Pages     1       0       0       0       1
+      1 Mara    SW      H       H       H       WF
+      2 Tomas   SWD                             PWF
+      3 Ines    SWD                             PWF
+      4 Porter  SW      H       H       H       WF
+
+      {chart_key}
+
+      Cast      Start       Finish      Work  Hold  Travel  Paid  Pages
+      1 Mara    2027-03-01  2027-03-05     2     3       0     5      2
+      2 Tomas   2027-03-01  2027-03-05     2     0       0     2      2
+      3 Ines    2027-03-01  2027-03-05     2     0       0     2      2
+      4 Porter  2027-03-01  2027-03-05     2     3       0     5      2
+
+      Shoot days: 5. Scenes: 2. Pages: 2.
+
+      Clashes: none.
+
+      """,
+  }
+}
+
+test "each own gap is counted in the unit that its line gives" with scenarios {
+  production = """
+    base | London
+    minimum gap | 2 | calendar days
+    cast | 1 | Mara
+    own gap | 1 | 3 | shoot days
+    cast | 2 | Tomas
+    own gap | 2 | 4 | calendar days
+    cast | 3 | Ines
+    own gap | 3 | 2 | shoot days
+    """
+  plan =
+    "day | 2027-03-04\nscene | 1 | 1 | 1, 2, 3\nday\noff\noff\nday\nday\nscene | 2 | 1 | 1, 2, 3\n"
+  expect run_dood(production, plan) == CommandResult {
+    stdout: """
+      Mar 2027  Thu 04  Fri 05  Sat 06  Sun 07
+      Day       1       2       off     off
+      Pages     1       0
+      1 Mara    SW      H       /       /
+      2 Tomas   SWD
+      3 Ines    SWD
+
+      Mar 2027  Mon 08  Tue 09
+      Day       3       4
+      Pages     0       1
+      1 Mara    H       WF
+      2 Tomas           PWF
+      3 Ines            PWF
+
+      {chart_key}
+
+      Cast     Start       Finish      Work  Hold  Travel  Paid  Pages
+      1 Mara   2027-03-04  2027-03-09     2     2       0     4      2
+      2 Tomas  2027-03-04  2027-03-09     2     0       0     2      2
+      3 Ines   2027-03-04  2027-03-09     2     0       0     2      2
+
+      Shoot days: 4. Scenes: 2. Pages: 2.
+
+      Clashes: none.
+
+      """,
+  }
+}
+
+test "someone whose own gap is below the minimum is held until the minimum is met" with scenarios {
+  production = """
+    base | London
+    minimum gap | 4 | calendar days
+    cast | 1 | Mara
+    own gap | 1 | 2 | calendar days
+    cast | 2 | Tomas
+    own gap | 2 | 2 | calendar days
+    """
+  plan = """
+    day | 2027-03-01
+    scene | 1 | 1 | 1, 2
+    day
+    day
+    day
+    day
+    scene | 2 | 1 | 1
+    day
+    scene | 3 | 1 | 2
+    """
+  expect run_dood(production, plan) == CommandResult {
+    stdout: """
+      Mar 2027  Mon 01  Tue 02  Wed 03  Thu 04  Fri 05  Sat 06
+      Day       1       2       3       4       5       6
+      Pages     1       0       0       0       1       1
+      1 Mara    SW      H       H       H       WF
+      2 Tomas   SWD                                     PWF
+
+      {chart_key}
+
+      Cast     Start       Finish      Work  Hold  Travel  Paid  Pages
+      1 Mara   2027-03-01  2027-03-05     2     3       0     5      2
+      2 Tomas  2027-03-01  2027-03-06     2     0       0     2      2
+
+      Shoot days: 6. Scenes: 3. Pages: 3.
+
+      Clashes: none.
+
+      """,
+  }
 }

@@ -858,107 +858,6 @@ test "with no cast, --cost has only its totals" with scenarios {
   })
 }
 
-test "an own gap holds only its performer, and someone who's kept stays held" with scenarios {
-  with_files(() => {
-    write_file(
-      "rules.txt",
-      """
-        base | London
-        minimum gap | 2 | calendar days
-        cast | 1 | Mara
-        own gap | 1 | 4 | calendar days
-        cast | 2 | Tomas
-        own gap | 2 | 3 | calendar days
-        cast | 3 | Ines
-        cast | 4 | Porter
-        keep | 4
-        own gap | 4 | 3 | calendar days
-        """,
-    )
-    write_file(
-      "schedule.txt",
-      "day | 2027-03-01\nscene | 1 | 1 | 1, 2, 3, 4\nday\nday\nday\nday\nscene | 2 | 1 | 1, 2, 3, 4\n",
-    )
-    expect run_command("rules.txt schedule.txt") == CommandResult {
-      stdout: """
-        Mar 2027  Mon 01  Tue 02  Wed 03  Thu 04  Fri 05
-        Day       1       2       3       4       5
-        Pages     1       0       0       0       1
-        1 Mara    SW      H       H       H       WF
-        2 Tomas   SWD                             PWF
-        3 Ines    SWD                             PWF
-        4 Porter  SW      H       H       H       WF
-
-        S start, W work, F finish, H hold, T travel, D drop (released), P pickup
-        / unpaid day off, ! clash with an unavailable date
-
-        Cast      Start       Finish      Work  Hold  Travel  Paid  Pages
-        1 Mara    2027-03-01  2027-03-05     2     3       0     5      2
-        2 Tomas   2027-03-01  2027-03-05     2     0       0     2      2
-        3 Ines    2027-03-01  2027-03-05     2     0       0     2      2
-        4 Porter  2027-03-01  2027-03-05     2     3       0     5      2
-
-        Shoot days: 5. Scenes: 2. Pages: 2.
-
-        Clashes: none.
-
-        """,
-    }
-  })
-}
-
-test "each own gap is counted in the unit that its line gives" with scenarios {
-  with_files(() => {
-    write_file(
-      "rules.txt",
-      """
-        base | London
-        minimum gap | 2 | calendar days
-        cast | 1 | Mara
-        own gap | 1 | 3 | shoot days
-        cast | 2 | Tomas
-        own gap | 2 | 4 | calendar days
-        cast | 3 | Ines
-        own gap | 3 | 2 | shoot days
-        """,
-    )
-    write_file(
-      "schedule.txt",
-      "day | 2027-03-04\nscene | 1 | 1 | 1, 2, 3\nday\noff\noff\nday\nday\nscene | 2 | 1 | 1, 2, 3\n",
-    )
-    expect run_command("rules.txt schedule.txt") == CommandResult {
-      stdout: """
-        Mar 2027  Thu 04  Fri 05  Sat 06  Sun 07
-        Day       1       2       off     off
-        Pages     1       0
-        1 Mara    SW      H       /       /
-        2 Tomas   SWD
-        3 Ines    SWD
-
-        Mar 2027  Mon 08  Tue 09
-        Day       3       4
-        Pages     0       1
-        1 Mara    H       WF
-        2 Tomas           PWF
-        3 Ines            PWF
-
-        S start, W work, F finish, H hold, T travel, D drop (released), P pickup
-        / unpaid day off, ! clash with an unavailable date
-
-        Cast     Start       Finish      Work  Hold  Travel  Paid  Pages
-        1 Mara   2027-03-04  2027-03-09     2     2       0     4      2
-        2 Tomas  2027-03-04  2027-03-09     2     0       0     2      2
-        3 Ines   2027-03-04  2027-03-09     2     0       0     2      2
-
-        Shoot days: 4. Scenes: 2. Pages: 2.
-
-        Clashes: none.
-
-        """,
-    }
-  })
-}
-
 test "--cost charges for the holds and nights that an own gap brings" with scenarios {
   with_files(() => {
     write_file(
