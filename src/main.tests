@@ -4,7 +4,7 @@ import zone
 import server/scenarios { CommandResult, run_command, write_file }
 import ./clashes { printed_clashes }
 import ./model { Offset, Shoot, Step, Strip, Tariff, Terms }
-import ./samples { rules_for, sample_rules, sample_schedule }
+import ./samples { lisbon_rules, lisbon_schedule, rules_for, sample_rules, sample_schedule }
 
 // Runs main on files that hold these texts, and are named rules.txt, schedule.txt and revised.txt.
 pub fn run_dood(
@@ -21,6 +21,10 @@ pub fn run_dood(
   })
 
   outcome
+}
+
+pub fn run_cost(production: Str, plan: Str, revised: Str? = none) -> CommandResult {
+  run_dood(production, plan, revised, flags: "--cost")
 }
 
 pub fn refused(message: Str) -> CommandResult {
@@ -580,110 +584,6 @@ test "Lisboa isn't Lisbon, and scene 07 isn't scene 7" with scenarios {
   })
 }
 
-const lisbon_rules = """
-  base | London
-  minimum gap | 4 | calendar days
-  cast | 1 | Mara
-  keep | 1
-  cast | 2 | Tomas
-  unavailable | 2 | 2027-03-10..2027-03-12 | wedding
-  cast | 3 | Ines | Lisbon
-  cast | 4 | Porter
-  cast | 5 | Nurse
-  rate | 1 | 1000 | 4000
-  rate | 2 | 450 | 1800
-  rate | 3 | 600
-  rate | 4 | 200
-  hold pay | 50
-  travel pay | 75
-  per diem | Lisbon | 65.50
-  fare | London | Lisbon | 220
-  """
-
-const lisbon_schedule = """
-  day | 2027-03-01
-  scene | 1 | 1 | 1, 2, 4
-  day
-  scene | 2 | 1 | 1, 2
-  day
-  scene | 3 | 1 | 1
-  day
-  scene | 4 | 1 | 1, 4
-  move |  | Lisbon
-  off
-  off
-  day
-  scene | 5 | 1 | 2, 3
-  day
-  scene | 6 | 1 | 1, 3
-  """
-
-test "--cost prices each performer, and adds up each column" with scenarios {
-  with_files(() => {
-    write_file("priced", lisbon_rules)
-    write_file("lisbon", lisbon_schedule)
-    expect run_command("--cost priced lisbon") == CommandResult {
-      stdout: """
-        Cast      Paid      Fees  Nights  Per diem  Trips   Fares     Total
-        1 Mara       8   6250.00       5    327.50      2  440.00   7017.50
-        2 Tomas      5   2025.00       2    131.00      2  440.00   2596.00
-        3 Ines       2   1200.00       0      0.00      0    0.00   1200.00
-        4 Porter     4    600.00       0      0.00      0    0.00    600.00
-        5 Nurse      0      0.00       0      0.00      0    0.00      0.00
-        Total       19  10075.00       7    458.50      4  880.00  11413.50
-
-        Clashes: none.
-
-        """,
-    }
-  })
-}
-
-test "--cost prices a reshuffle, and still reports its clashes" with scenarios {
-  with_files(() => {
-    write_file("priced", lisbon_rules)
-    write_file("lisbon", lisbon_schedule)
-    write_file(
-      "revised",
-      """
-        day | 2027-03-01
-        scene | 1 | 1 | 1, 2, 4
-        day
-        scene | 4 | 1 | 1, 4
-        day
-        scene | 3 | 1 | 1
-        day
-        scene | 2 | 1 | 1, 2
-        move |  | Lisbon
-        off
-        off
-        day
-        scene | 6 | 1 | 1, 3
-        day
-        scene | 5 | 1 | 2, 3
-        """,
-    )
-    expect run_command("--cost priced lisbon revised") == CommandResult {
-      exit_code: 1,
-      stdout: """
-        Cast        Before       Now     Fees  Per diem  Fares   Change
-        1 Mara     7017.50   6452.00  -500.00    -65.50   0.00  -565.50
-        2 Tomas    2596.00   3467.50  +675.00   +196.50   0.00  +871.50
-        3 Ines     1200.00   1200.00     0.00      0.00   0.00     0.00
-        4 Porter    600.00    400.00  -200.00      0.00   0.00  -200.00
-        5 Nurse       0.00      0.00     0.00      0.00   0.00     0.00
-        Total     11413.50  11519.50   -25.00   +131.00   0.00  +106.00
-
-        Clashes before: none.
-
-        Clashes now: 1
-          2 Tomas: travel on Wed 2027-03-10, but unavailable (wedding)
-
-        """,
-    }
-  })
-}
-
 test "a week starts where it saves the most, and each hold is rounded" with scenarios {
   with_files(() => {
     write_file(
@@ -841,20 +741,6 @@ test "a drop and pickup that nobody is told of costs nothing, though the dates c
       1 Ann  730.00  730.00  0.00      0.00   0.00    0.00
 
       """)
-  })
-}
-
-test "with no cast, --cost has only its totals" with scenarios {
-  with_files(() => {
-    write_file("nobody", "base | London\nminimum gap | 4 | calendar days")
-    write_file("idle", "day | 2027-03-02\n")
-    expect run_command("nobody idle --cost").stdout == """
-      Cast   Paid  Fees  Nights  Per diem  Trips  Fares  Total
-      Total     0  0.00       0      0.00      0   0.00   0.00
-
-      Clashes: none.
-
-      """
   })
 }
 
@@ -1080,4 +966,14 @@ test "a line that looks blank still counts in line numbers" with scenarios {
     "day | 2027-03-01\n\u{200b}\nmove |  | Lisbon # by air\nday\nscene | 1 | 1 | 3\n",
     "schedule.txt:3: a place can't have # in it: a comment needs a line of its own",
   )
+}
+
+test "--cost may come after the files" with scenarios {
+  with_files(() => {
+    write_file("priced", lisbon_rules)
+    write_file("lisbon", lisbon_schedule)
+    run = run_command("priced lisbon --cost")
+    expect run.stdout.starts_with("Cast      Paid      Fees")
+    expect run == run_command("--cost priced lisbon")
+  })
 }

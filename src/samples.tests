@@ -26,3 +26,42 @@ pub const chart_key = """
   S start, W work, F finish, H hold, T travel, D drop (released), P pickup
   / unpaid day off, ! clash with an unavailable date
   """
+
+// A production that has every kind of price, and a schedule that needs them all.
+pub const lisbon_rules = """
+  base | London
+  minimum gap | 4 | calendar days
+  cast | 1 | Mara
+  keep | 1
+  cast | 2 | Tomas
+  unavailable | 2 | 2027-03-10..2027-03-12 | wedding
+  cast | 3 | Ines | Lisbon
+  cast | 4 | Porter
+  cast | 5 | Nurse
+  rate | 1 | 1000 | 4000
+  rate | 2 | 450 | 1800
+  rate | 3 | 600
+  rate | 4 | 200
+  hold pay | 50
+  travel pay | 75
+  per diem | Lisbon | 65.50
+  fare | London | Lisbon | 220
+  """
+
+pub const lisbon_schedule = """
+  day | 2027-03-01
+  scene | 1 | 1 | 1, 2, 4
+  day
+  scene | 2 | 1 | 1, 2
+  day
+  scene | 3 | 1 | 1
+  day
+  scene | 4 | 1 | 1, 4
+  move |  | Lisbon
+  off
+  off
+  day
+  scene | 5 | 1 | 2, 3
+  day
+  scene | 6 | 1 | 1, 3
+  """
