@@ -1,4 +1,6 @@
+import server/scenarios { CommandResult }
 import ./lines { Mistake }
+import ./main { run_cost }
 import ./rules
 import ./schedule_file
 
@@ -74,4 +76,75 @@ test "a missing price is named, and a price of zero isn't missing" {
 
   expect spent("Rome w", given: "per diem | Rome | 0\nfare | Rome | London | 0")
     == Expenses { nights: 2, trips: 2 }
+}
+
+test "nights and trips follow the performer, and not the company" with scenarios {
+  priced = """
+    base | London
+    minimum gap | 9 | calendar days
+    days off | paid
+    cast | 1 | Ann
+    cast | 2 | Bo | oslo
+    rate | 1 | 100
+    rate | 2 | 200
+    hold pay | 0
+    per diem | LONDON | 90
+    per diem | Rome | 50
+    per diem | Oslo | 80
+    fare | London | Rome | 150
+    fare | Oslo | Rome | 300
+    fare | London | Oslo | 120
+    """
+  shoot = """
+    day | 2027-03-01
+    scene | 1 | 1 | 2
+    move |  | Rome
+    day
+    scene | 2 | 1 | 1
+    move |  | Paris
+    day
+    off
+    move |  | Oslo
+    day
+    scene | 4 | 1 | 1, 2
+    """
+  expect run_cost(priced, shoot) == CommandResult {
+    stdout: """
+      Cast   Paid     Fees  Nights  Per diem  Trips   Fares    Total
+      1 Ann     8   500.00       7    410.00      3  570.00  1480.00
+      2 Bo      9   800.00       7    630.00      2  240.00  1670.00
+      Total    17  1300.00      14   1040.00      5  810.00  3150.00
+
+      Clashes: none.
+
+      """,
+  }
+}
+
+test "--cost charges for the holds and nights that an own gap brings" with scenarios {
+  production = """
+    base | London
+    minimum gap | 2 | calendar days
+    cast | 1 | Mara | Lisbon
+    own gap | 1 | 4 | calendar days
+    cast | 2 | Tomas | Lisbon
+    rate | 1 | 500
+    rate | 2 | 500
+    hold pay | 50
+    per diem | London | 100
+    fare | London | Lisbon | 220
+    """
+  plan =
+    "day | 2027-03-03\nscene | 1 | 1 | 1, 2\nday\nday\noff\noff\nday\nday\nscene | 2 | 1 | 1, 2\n"
+  expect run_cost(production, plan) == CommandResult {
+    stdout: """
+      Cast     Paid     Fees  Nights  Per diem  Trips    Fares    Total
+      1 Mara      7  2750.00       8    800.00      2   440.00  3990.00
+      2 Tomas     6  3000.00       4    400.00      4   880.00  4280.00
+      Total      13  5750.00      12   1200.00      6  1320.00  8270.00
+
+      Clashes: none.
+
+      """,
+  }
 }

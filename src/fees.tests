@@ -1,4 +1,6 @@
 import random
+import server/scenarios { CommandResult }
+import ./main { run_cost }
 
 // In `days`, W is a work day, H a hold, T a travel day, / an unpaid day off and . a released day.
 fn fees_for(days: Str, daily: Amount, weekly: Amount? = none, hold_pay: Percent = 50) -> Int {
@@ -66,5 +68,58 @@ test "no other choice of weeks is cheaper" {
     singles = List.filled_by(rng.below(22), _ => max(rng.below(16) - 5, 0))
     weekly = rng.below(40)
     expect cheapest(singles, weekly) == by_trying(singles, weekly, -6, 3)
+  }
+}
+
+test "a week starts where it saves the most, and each hold is rounded" with scenarios {
+  priced = """
+    base | London
+    minimum gap | 2 | calendar days
+    cast | 1 | Ann
+    cast | 2 | Bo
+    keep | 2
+    cast | 3 | Cy
+    cast | 4 | Di
+    rate | 1 | 100 | 350
+    rate | 2 | 100.01
+    rate | 3 | 100 | 250
+    rate | 4 | 100 | 250
+    hold pay | 50
+    """
+  shoot = """
+    day | 2027-03-01
+    scene | 1 | 1 | 1, 2
+    day
+    day
+    scene | 3 | 1 | 3, 4
+    day
+    scene | 4 | 1 | 3, 4
+    day
+    scene | 5 | 1 | 1
+    day
+    scene | 6 | 1 | 1
+    day
+    scene | 7 | 1 | 1
+    day
+    scene | 8 | 1 | 1, 2
+    day
+    scene | 9 | 1 | 1, 3
+    day
+    scene | 10 | 1 | 1, 4
+    day
+    scene | 11 | 1 | 1
+    """
+  expect run_cost(priced, shoot) == CommandResult {
+    stdout: """
+      Cast   Paid     Fees  Nights  Per diem  Trips  Fares    Total
+      1 Ann     8   450.00       0      0.00      0   0.00   450.00
+      2 Bo      8   500.08       0      0.00      0   0.00   500.08
+      3 Cy      3   250.00       0      0.00      0   0.00   250.00
+      4 Di      3   300.00       0      0.00      0   0.00   300.00
+      Total    22  1500.08       0      0.00      0   0.00  1500.08
+
+      Clashes: none.
+
+      """,
   }
 }

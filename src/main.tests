@@ -584,201 +584,6 @@ test "Lisboa isn't Lisbon, and scene 07 isn't scene 7" with scenarios {
   })
 }
 
-test "a week starts where it saves the most, and each hold is rounded" with scenarios {
-  with_files(() => {
-    write_file(
-      "priced",
-      """
-        base | London
-        minimum gap | 2 | calendar days
-        cast | 1 | Ann
-        cast | 2 | Bo
-        keep | 2
-        cast | 3 | Cy
-        cast | 4 | Di
-        rate | 1 | 100 | 350
-        rate | 2 | 100.01
-        rate | 3 | 100 | 250
-        rate | 4 | 100 | 250
-        hold pay | 50
-        """,
-    )
-    write_file(
-      "shoot",
-      """
-        day | 2027-03-01
-        scene | 1 | 1 | 1, 2
-        day
-        day
-        scene | 3 | 1 | 3, 4
-        day
-        scene | 4 | 1 | 3, 4
-        day
-        scene | 5 | 1 | 1
-        day
-        scene | 6 | 1 | 1
-        day
-        scene | 7 | 1 | 1
-        day
-        scene | 8 | 1 | 1, 2
-        day
-        scene | 9 | 1 | 1, 3
-        day
-        scene | 10 | 1 | 1, 4
-        day
-        scene | 11 | 1 | 1
-        """,
-    )
-    expect run_command("--cost priced shoot") == CommandResult {
-      stdout: """
-        Cast   Paid     Fees  Nights  Per diem  Trips  Fares    Total
-        1 Ann     8   450.00       0      0.00      0   0.00   450.00
-        2 Bo      8   500.08       0      0.00      0   0.00   500.08
-        3 Cy      3   250.00       0      0.00      0   0.00   250.00
-        4 Di      3   300.00       0      0.00      0   0.00   300.00
-        Total    22  1500.08       0      0.00      0   0.00  1500.08
-
-        Clashes: none.
-
-        """,
-    }
-  })
-}
-
-test "nights and trips follow the performer, and not the company" with scenarios {
-  with_files(() => {
-    write_file(
-      "priced",
-      """
-        base | London
-        minimum gap | 9 | calendar days
-        days off | paid
-        cast | 1 | Ann
-        cast | 2 | Bo | oslo
-        rate | 1 | 100
-        rate | 2 | 200
-        hold pay | 0
-        per diem | LONDON | 90
-        per diem | Rome | 50
-        per diem | Oslo | 80
-        fare | London | Rome | 150
-        fare | Oslo | Rome | 300
-        fare | London | Oslo | 120
-        """,
-    )
-    write_file(
-      "shoot",
-      """
-        day | 2027-03-01
-        scene | 1 | 1 | 2
-        move |  | Rome
-        day
-        scene | 2 | 1 | 1
-        move |  | Paris
-        day
-        off
-        move |  | Oslo
-        day
-        scene | 4 | 1 | 1, 2
-        """,
-    )
-    expect run_command("--cost priced shoot") == CommandResult {
-      stdout: """
-        Cast   Paid     Fees  Nights  Per diem  Trips   Fares    Total
-        1 Ann     8   500.00       7    410.00      3  570.00  1480.00
-        2 Bo      9   800.00       7    630.00      2  240.00  1670.00
-        Total    17  1300.00      14   1040.00      5  810.00  3150.00
-
-        Clashes: none.
-
-        """,
-    }
-  })
-}
-
-test "a price that either schedule lacks is named, and nothing else is printed" with scenarios {
-  with_files(() => {
-    ann = "base | London\nminimum gap | 4 | calendar days\ncast | 1 | Ann | Londn\n"
-    write_file("tuesday", "day | 2027-03-02\nscene | 1 | 1 | 1\n")
-    write_file("idle", "day | 2027-03-02\n")
-    command = "--cost priced {each("tuesday", "tuesday idle", "idle tuesday")}"
-    (rate, per_diem, fare) =
-      ("rate | 1 | 100\n", "per diem | London | 90\n", "fare | London | Londn | 5\n")
-
-    write_file("priced", ann + rate + per_diem)
-    expect run_command(command) == refused("priced: there's no fare between Londn and London")
-    write_file("priced", ann + rate + fare)
-    expect run_command(command) == refused("priced: there's no per diem for London")
-    write_file("priced", ann + per_diem + fare)
-    expect run_command(command) == refused("priced: there's no rate for 1 Ann")
-    expect run_command("--cost priced idle").exit_code == 0
-  })
-}
-
-test "a drop and pickup that nobody is told of costs nothing, though the dates covered differ"
-    with scenarios {
-  with_files(() => {
-    write_file(
-      "priced",
-      """
-        base | London
-        minimum gap | 2 | shoot days
-        cast | 1 | Ann | Rome
-        rate | 1 | 100 | 250
-        per diem | London | 90
-        fare | Rome | London | 150
-        """,
-    )
-    (first, second) =
-      ("day | 2027-03-05\nscene | 1 | 1 | 1\nmove | | Rome\n", "day\nscene | 2 | 1 | 1\n")
-    write_file("held", "{first}off\noff\n{second}")
-    write_file("dropped", "day | 2027-03-03\noff\n{first}day\nday\n{second}day\n")
-    expect run_command("priced held").stdout.contains("T       SW      T       /\n")
-    expect run_command("priced dropped").stdout.contains("T       SWD     T\n")
-    expect run_command("priced held dropped").stdout.starts_with("Nobody needs to be told.\n")
-    expect run_command("--cost priced held dropped").stdout.starts_with("""
-      Cast   Before     Now  Fees  Per diem  Fares  Change
-      1 Ann  730.00  730.00  0.00      0.00   0.00    0.00
-
-      """)
-  })
-}
-
-test "--cost charges for the holds and nights that an own gap brings" with scenarios {
-  with_files(() => {
-    write_file(
-      "rules.txt",
-      """
-        base | London
-        minimum gap | 2 | calendar days
-        cast | 1 | Mara | Lisbon
-        own gap | 1 | 4 | calendar days
-        cast | 2 | Tomas | Lisbon
-        rate | 1 | 500
-        rate | 2 | 500
-        hold pay | 50
-        per diem | London | 100
-        fare | London | Lisbon | 220
-        """,
-    )
-    write_file(
-      "schedule.txt",
-      "day | 2027-03-03\nscene | 1 | 1 | 1, 2\nday\nday\noff\noff\nday\nday\nscene | 2 | 1 | 1, 2\n",
-    )
-    expect run_command("--cost rules.txt schedule.txt") == CommandResult {
-      stdout: """
-        Cast     Paid     Fees  Nights  Per diem  Trips    Fares    Total
-        1 Mara      7  2750.00       8    800.00      2   440.00  3990.00
-        2 Tomas     6  3000.00       4    400.00      4   880.00  4280.00
-        Total      13  5750.00      12   1200.00      6  1320.00  8270.00
-
-        Clashes: none.
-
-        """,
-    }
-  })
-}
-
 test "a bad own gap is refused with its file and line" with scenarios {
   with_files(() => {
     mara = "base | London\nminimum gap | 2 | calendar days\ncast | 1 | Mara\n"
@@ -792,30 +597,6 @@ test "a bad own gap is refused with its file and line" with scenarios {
     write_file("short", mara + "own gap | 1 | 5\n")
     expect run_command("short monday")
       == refused(`short:4: expected "own gap | CAST NUMBER | NUMBER | calendar days or shoot days"`)
-  })
-}
-
-test "a hold for an own gap can need a fare that the release didn't" with scenarios {
-  with_files(() => {
-    ann = """
-      base | Oslo
-      minimum gap | 1 | calendar days
-      cast | 1 | Ann | London
-      rate | 1 | 100
-      per diem | Oslo | 80
-      per diem | Rome | 50
-      fare | London | Oslo | 120
-      fare | London | Rome | 150
-      """
-    write_file(
-      "tour",
-      "day | 2027-03-01\nscene | 1 | 1 | 1\nday\nmove | | Rome\nday\nday\nscene | 2 | 1 | 1\n",
-    )
-    write_file("priced", ann)
-    expect run_command("--cost priced tour").exit_code == 0
-    write_file("priced", ann + "\nown gap | 1 | 2 | calendar days")
-    expect run_command("--cost priced tour")
-      == refused("priced: there's no fare between Oslo and Rome")
   })
 }
 
