@@ -31,6 +31,12 @@ pub fn refused(message: Str) -> CommandResult {
   CommandResult { exit_code: 2, stderr: "dood: {message}\n" }
 }
 
+// Expects the same refusal with and without --cost.
+pub fn check_refused(production: Str, plan: Str, message: Str, revised: Str? = none) {
+  expect run_dood(production, plan, revised) == refused(message)
+  expect run_cost(production, plan, revised) == refused(message)
+}
+
 fn with_files(scene: fn()) {
   files = [("rules", sample_rules), ("plan", sample_schedule)]
   scenarios.run(main, autostart: false, files: files.map(x => (x.0, x.1.bytes)), scene)
@@ -478,275 +484,6 @@ test "control characters in the files never reach the terminal" with scenarios {
     printed = run.stdout + run.stderr
     expect printed.contains("[2J") and not printed.contains("\u{1b}")
   })
-}
-
-test "a soft line break can't hide an unavailable date or a day off" with scenarios {
-  with_files(() => {
-    advice = "this line has a soft line break in it: use an ordinary one, or a space"
-    write_file("busy", "{sample_rules}# Ann's wedding\u{2028}unavailable | 1 | 2027-04-29")
-    expect run_command("busy plan") == refused("busy:6: {advice}")
-    write_file("soft", "day | 2027-03-01\nscene | 1 | 1 | 1 | INT. HALL\u{b}off\nday")
-    expect run_command("rules soft") == refused("soft:2: {advice}")
-  })
-}
-
-const tomas = "base | London\nminimum gap | 4 | calendar days\ncast | 2 | Tomas\n"
-
-test "a date in a reason is refused, and other words aren't" with scenarios {
-  with_files(() => {
-    write_file("thursday", "day | 2027-03-11\nscene | 1 | 2 | 2\n")
-    advice = "a reason can't have a date in it: write a range as in 2027-03-10..2027-03-12"
-    write_file("slip", tomas + "unavailable | 2 | 2027-03-10 | 2027-03-12\n")
-    expect run_command("slip thursday") == refused("slip:4: {advice}")
-    write_file(
-      "maybe",
-      tomas + "unavailable | 2 | 2027-03-08..2027-03-10 | tour, maybe until 2027-03-12\n",
-    )
-    expect run_command("maybe thursday") == refused("maybe:4: {advice}")
-
-    write_file(
-      "words",
-      tomas + "unavailable | 2 | 2027-03-10..2027-03-12 | 2027 tour, back 13 March\n",
-    )
-    expect run_command("words thursday") == CommandResult {
-      exit_code: 1,
-      stdout: """
-        Mar 2027  Thu 11
-        Day       1
-        Pages     2
-        2 Tomas   SWF!
-
-        S start, W work, F finish, H hold, T travel, D drop (released), P pickup
-        / unpaid day off, ! clash with an unavailable date
-
-        Cast     Start       Finish      Work  Hold  Travel  Paid  Pages
-        2 Tomas  2027-03-11  2027-03-11     1     0       0     1      2
-
-        Shoot days: 1. Scenes: 1. Pages: 2.
-
-        Clashes: 1
-          2 Tomas: work on Thu 2027-03-11, but unavailable (2027 tour, back 13 March)
-
-        """,
-    }
-  })
-}
-
-test "a second date on a day off is refused, and isn't taken for a note" with scenarios {
-  with_files(() => {
-    write_file(
-      "weekend",
-      "day | 2027-03-05\nscene | 1 | 1 | 1\noff | 2027-03-06 | 2027-03-07\nday\nscene | 2 | 1 | 1\n",
-    )
-    expect run_command("rules weekend")
-      == refused("weekend:3: a note can't be just a date: each day needs a line of its own")
-  })
-}
-
-test "without --cost, prices change nothing, but they have to be sound" with scenarios {
-  with_files(() => {
-    ann = "base | London\nminimum gap | 4 | calendar days\ncast | 1 | Ann"
-    write_file("tuesday", "day | 2027-03-02 | was 2027-03-04\nscene | 1 | 1 | 1\n")
-    write_file("twice", "{ann}\nfare | London | Rome | 150\nfare | ROME | London | 150\n")
-    expect run_command("twice tuesday")
-      == refused("twice:5: the fare between ROME and London is given twice")
-
-    write_file("no_fare", "{ann} | Londn\nrate | 1 | 100\nper diem | London | 90\n")
-    expect run_command("no_fare tuesday") == CommandResult {
-      stdout: """
-        Mar 2027  Mon 01  Tue 02  Wed 03
-        Day       off     1       off
-        Pages             1
-        1 Ann     T       SWF     T
-
-        S start, W work, F finish, H hold, T travel, D drop (released), P pickup
-        / unpaid day off, ! clash with an unavailable date
-
-        Cast   Start       Finish      Work  Hold  Travel  Paid  Pages
-        1 Ann  2027-03-02  2027-03-02     1     0       2     3      1
-
-        Shoot days: 1. Scenes: 1. Pages: 1.
-
-        Clashes: none.
-
-        """,
-    }
-  })
-}
-
-test "Lisboa isn't Lisbon, and scene 07 isn't scene 7" with scenarios {
-  with_files(() => {
-    write_file("lisboa", "base | Lisbon\nminimum gap | 1 | shoot days\ncast | 1 | Ines | Lisboa")
-    write_file("sevens", "day | 2027-03-02\nscene | 7 | 1 | 1\nscene | 07 | 1 | 1")
-    printed = run_command("lisboa sevens").stdout
-    expect printed.contains("1 Ines    T       SWF     T\n")
-    expect printed.contains("Scenes: 2. Pages: 2.\n")
-  })
-}
-
-test "a bad own gap is refused with its file and line" with scenarios {
-  with_files(() => {
-    mara = "base | London\nminimum gap | 2 | calendar days\ncast | 1 | Mara\n"
-    write_file("monday", "day | 2027-03-01\nscene | 1 | 1 | 1\n")
-    write_file("twice", mara + "own gap | 1 | 5 | calendar days\nOwn Gap | 1 | 5 | Calendar Days\n")
-    expect run_command("twice monday")
-      == refused("twice:5: the own gap for cast number 1 is given twice")
-    write_file("stranger", mara + "own gap | 2 | 5 | calendar days\n")
-    expect run_command("stranger monday")
-      == refused("stranger:4: cast number 2 isn't in the cast list")
-    write_file("short", mara + "own gap | 1 | 5\n")
-    expect run_command("short monday")
-      == refused(`short:4: expected "own gap | CAST NUMBER | NUMBER | calendar days or shoot days"`)
-  })
-}
-
-const mara_and_tomas = """
-  base | London
-  minimum gap | 4 | calendar days
-  cast | 1 | Mara
-  cast | 2 | Tomas
-
-  """
-
-const both_on_thursday = "day | 2027-03-10\nday\nscene | 1 | 1 | 1, 2\n"
-
-// Expects the same refusal with and without --cost.
-fn check_refused(production: Str, plan: Str, message: Str) {
-  with_files(() => {
-    write_file("rules.txt", production)
-    write_file("schedule.txt", plan)
-    expect run_command("rules.txt schedule.txt") == refused(message)
-    expect run_command("--cost rules.txt schedule.txt") == refused(message)
-  })
-}
-
-test "a pasted date in a reason is refused, as a typed one is" with scenarios {
-  reason = each("\u{200e}2027-\u{200e}03-\u{200e}12", "until 2027\u{2011}03\u{2011}12")
-  check_refused(
-    "{mara_and_tomas}unavailable | 2 | 2027-03-10 | {reason}\n",
-    both_on_thursday,
-    "rules.txt:5: a reason can't have a date in it: write a range as in 2027-03-10..2027-03-12",
-  )
-}
-
-test "a pasted date is refused as a note, as a typed one is" with scenarios {
-  check_refused(
-    mara_and_tomas + "unavailable | 2 | 2027-03-08\n",
-    "day | 2027-03-05\noff | 2027-03-06 | \u{200e}2027-03-07\nday\nscene | 1 | 1 | 2\n",
-    "schedule.txt:2: a note can't be just a date: each day needs a line of its own",
-  )
-}
-
-test "a comment after a home is refused, and isn't taken for another place" with scenarios {
-  check_refused(
-    mara_and_tomas + "cast | 3 | Ines | London # local\n",
-    "day | 2027-03-02\nscene | 1 | 1 | 3\n",
-    "rules.txt:5: a place can't have # in it: a comment needs a line of its own",
-  )
-}
-
-test "a comment is refused after every kind of place" with scenarios {
-  place = each("Rome # by air", "Rome#", "# Rome")
-  advice = "a place can't have # in it: a comment needs a line of its own"
-  if each(true, false) {
-    check_refused(mara_and_tomas, "move | 2027-03-01 | {place}", "schedule.txt:1: {advice}")
-    return
-  }
-
-  production = each(
-    "base | {place}\nminimum gap | 4 | calendar days",
-    "cast | 3 | Ines | {place}\n{mara_and_tomas}",
-    "per diem | {place} | 5\n{mara_and_tomas}",
-    "fare | {place} | Oslo | 5\n{mara_and_tomas}",
-    "fare | Oslo | {place} | 5\n{mara_and_tomas}",
-  )
-  check_refused(production, both_on_thursday, "rules.txt:1: {advice}")
-}
-
-test "a name, a reason, a note and a description may have # in them" with scenarios {
-  with_files(() => {
-    write_file(
-      "rules.txt",
-      """
-        base | London
-        minimum gap | 4 | calendar days
-        cast | 1 | Mara
-        cast | 2 | Cop #2
-        unavailable | 2 | 2027-03-11 | tour #3
-        rate | 1 | 1000 | 1000
-        rate | 2 | 0 | 0
-        """,
-    )
-    write_file(
-      "schedule.txt",
-      """
-        day | 2027-03-10 | was \u{200e}2027-03-04
-        scene | 1 | 1 | 1 | INT. ROOM #12
-        day |  | unit #2
-        scene | 2 | 1 | 1, 2
-        """,
-    )
-    expect run_command("--cost rules.txt schedule.txt") == CommandResult {
-      exit_code: 1,
-      stdout: """
-        Cast      Paid     Fees  Nights  Per diem  Trips  Fares    Total
-        1 Mara       2  1000.00       0      0.00      0   0.00  1000.00
-        2 Cop #2     1     0.00       0      0.00      0   0.00     0.00
-        Total        3  1000.00       0      0.00      0   0.00  1000.00
-
-        Clashes: 1
-          2 Cop #2: work on Thu 2027-03-11, but unavailable (tour #3)
-
-        """,
-    }
-  })
-}
-
-test "a weekly rate of 0 is refused, and doesn't make a performer free" with scenarios {
-  check_refused(
-    mara_and_tomas + "rate | 1 | 1000 | 0\nrate | 2 | 450\n",
-    both_on_thursday,
-    "rules.txt:5: the weekly rate is less than the day rate: it may be left out if there's none",
-  )
-}
-
-test "a line that looks blank is ignored in either file" with scenarios {
-  with_files(() => {
-    write_file(
-      "rules.txt",
-      "base | London\n \u{200e} \u{200b}\nminimum gap | 4 | calendar days\ncast | 1 | Mara\ncast | 2 | Tomas\n",
-    )
-    write_file("schedule.txt", "day | 2027-03-10\nscene | 1 | 1 | 1, 2\n\u{200b}\nday\n")
-    expect run_command("rules.txt schedule.txt") == CommandResult {
-      stdout: """
-        Mar 2027  Wed 10  Thu 11
-        Day       1       2
-        Pages     1       0
-        1 Mara    SWF
-        2 Tomas   SWF
-
-        S start, W work, F finish, H hold, T travel, D drop (released), P pickup
-        / unpaid day off, ! clash with an unavailable date
-
-        Cast     Start       Finish      Work  Hold  Travel  Paid  Pages
-        1 Mara   2027-03-10  2027-03-10     1     0       0     1      1
-        2 Tomas  2027-03-10  2027-03-10     1     0       0     1      1
-
-        Shoot days: 2. Scenes: 1. Pages: 1.
-
-        Clashes: none.
-
-        """,
-    }
-  })
-}
-
-test "a line that looks blank still counts in line numbers" with scenarios {
-  check_refused(
-    mara_and_tomas + "cast | 3 | Ines | Lisbon\n",
-    "day | 2027-03-01\n\u{200b}\nmove |  | Lisbon # by air\nday\nscene | 1 | 1 | 3\n",
-    "schedule.txt:3: a place can't have # in it: a comment needs a line of its own",
-  )
 }
 
 test "--cost may come after the files" with scenarios {

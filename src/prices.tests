@@ -1,7 +1,10 @@
 // The prices come first, so that their line numbers start at 1.
+import server/scenarios { CommandResult }
+import ./main { check_refused, run_dood }
+import ./samples { chart_key, rules_for, sample_rules, sample_schedule }
+
 fn read(text: Str) -> Prices {
-  rest = "base | London\nminimum gap | 3 | shoot days\ncast | 1 | Ann\ncast | 2 | Bo"
-  rules.parse("{text}\n{rest}").prices
+  rules.parse("{text}\n" + rules_for(["1 | Ann", "2 | Bo"])).prices
 }
 
 // Returns what's wrong with the prices, after its line number.
@@ -26,6 +29,14 @@ test "a weekly rate is refused exactly when it's less than the day rate" {
   } else {
     expect read(text).rates[1] == Rate { daily, weekly }
   }
+}
+
+test "a weekly rate of 0 is refused, and doesn't make a performer free" with scenarios {
+  check_refused(
+    sample_rules + "rate | 1 | 1000 | 0\nrate | 2 | 450\n",
+    sample_schedule,
+    "rules.txt:6: the weekly rate is less than the day rate: it may be left out if there's none",
+  )
 }
 
 test "hold and travel pay are whole percentages, and each defaults to 100" {
@@ -83,4 +94,30 @@ test "a malformed amount is refused wherever it stands" {
   start = each("rate | 1", "rate | 1 | 5", "per diem | Rome", "fare | Rome | Oslo")
   expect refusal("{start} | 65.5")
     == `1: "65.5" isn't an amount such as 450 or 65.50, up to 9999999.99`
+}
+
+test "without --cost, prices change nothing, but they have to be sound" with scenarios {
+  tuesday = "day | 2027-03-02 | was 2027-03-04\nscene | 1 | 1 | 1\n"
+  twice = rules_for(["1 | Ann"]) + "fare | London | Rome | 150\nfare | ROME | London | 150\n"
+  check_refused(twice, tuesday, "rules.txt:5: the fare between ROME and London is given twice")
+
+  no_fare = rules_for(["1 | Ann | Londn"]) + "rate | 1 | 100\nper diem | London | 90\n"
+  expect run_dood(no_fare, tuesday) == CommandResult {
+    stdout: """
+      Mar 2027  Mon 01  Tue 02  Wed 03
+      Day       off     1       off
+      Pages             1
+      1 Ann     T       SWF     T
+
+      {chart_key}
+
+      Cast   Start       Finish      Work  Hold  Travel  Paid  Pages
+      1 Ann  2027-03-02  2027-03-02     1     0       2     3      1
+
+      Shoot days: 1. Scenes: 1. Pages: 1.
+
+      Clashes: none.
+
+      """,
+  }
 }

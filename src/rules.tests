@@ -1,6 +1,9 @@
 import unicode
+import server/scenarios { CommandResult }
+import ./main { check_refused, run_dood }
 import ./model
 import ./pasted
+import ./samples { chart_key, rules_for }
 
 const required = "minimum gap | 3 | shoot days\nbase | London\n"
 
@@ -103,6 +106,17 @@ test "a second own gap is refused on the later line, even if it's the same" {
   again = each("1 | 5 | shoot days", "01 | 9 | calendar days")
   expect refusal(own_gap + "1 | 5 | shoot days\nkeep | 1\nOwn Gap | {again}")
     == "4: the own gap for cast number 1 is given twice"
+}
+
+test "a bad own gap is refused with its file and line" with scenarios {
+  mara = rules_for(["1 | Mara"], gap: "2 | calendar days")
+  monday = "day | 2027-03-01\nscene | 1 | 1 | 1\n"
+  twice = mara + "own gap | 1 | 5 | calendar days\nOwn Gap | 1 | 5 | Calendar Days\n"
+  check_refused(twice, monday, "rules.txt:5: the own gap for cast number 1 is given twice")
+  stranger = mara + "own gap | 2 | 5 | calendar days\n"
+  check_refused(stranger, monday, "rules.txt:4: cast number 2 isn't in the cast list")
+  form = "own gap | CAST NUMBER | NUMBER | calendar days or shoot days"
+  check_refused(mara + "own gap | 1 | 5\n", monday, "rules.txt:4: expected \"{form}\"")
 }
 
 test "keywords ignore case" {
@@ -209,4 +223,43 @@ test "a date with any other dash, or in other digits, is only words" {
 test "a reason with no date in it keeps its marks and hyphens" {
   reason = "\u{200e}re\u{2011}shoot, 2027\u{2010}03\u{200b}"
   expect parse(absent_for(reason)).cast[1].absences[0].reason == reason
+}
+
+test "a date in a reason is refused, whether it's typed or pasted" with scenarios {
+  fields = each(
+    "2027-03-10 | 2027-03-12",
+    "2027-03-08..2027-03-10 | tour, maybe until 2027-03-12",
+    "2027-03-10 | \u{200e}2027-\u{200e}03-\u{200e}12",
+    "2027-03-10 | until 2027\u{2011}03\u{2011}12",
+  )
+  check_refused(
+    rules_for(["1 | Mara", "2 | Tomas"]) + "unavailable | 2 | {fields}\n",
+    "day | 2027-03-10\nday\nscene | 1 | 1 | 1, 2\n",
+    "rules.txt:5: a reason can't have a date in it: write a range as in 2027-03-10..2027-03-12",
+  )
+}
+
+test "other words in a reason are printed with its clash" with scenarios {
+  words = rules_for(["2 | Tomas"])
+    + "unavailable | 2 | 2027-03-10..2027-03-12 | 2027 tour, back 13 March\n"
+  expect run_dood(words, "day | 2027-03-11\nscene | 1 | 2 | 2\n") == CommandResult {
+    exit_code: 1,
+    stdout: """
+      Mar 2027  Thu 11
+      Day       1
+      Pages     2
+      2 Tomas   SWF!
+
+      {chart_key}
+
+      Cast     Start       Finish      Work  Hold  Travel  Paid  Pages
+      2 Tomas  2027-03-11  2027-03-11     1     0       0     1      2
+
+      Shoot days: 1. Scenes: 1. Pages: 2.
+
+      Clashes: 1
+        2 Tomas: work on Thu 2027-03-11, but unavailable (2027 tour, back 13 March)
+
+      """,
+  }
 }

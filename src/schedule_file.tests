@@ -1,11 +1,11 @@
+import server/scenarios
+import ./main { check_refused, run_dood }
 import ./pasted { chars_where }
+import ./samples { rules_for, sample_rules }
 
 const monday = "day | 2027-03-01\n"
 
-fn read(text: Str) -> Schedule {
-  cast = "cast | 1 | Ann\ncast | 2 | Bo"
-  parse(text, rules.parse("base | London\nminimum gap | 3 | shoot days\n{cast}"))
-}
+fn read(text: Str) -> Schedule { parse(text, rules.parse(rules_for(["1 | Ann", "2 | Bo"]))) }
 
 // Returns what's wrong with the schedule, after its line number.
 fn refusal(text: Str) -> Text {
@@ -74,6 +74,22 @@ test "a note that looks like nothing but a date is refused, and one with more in
   }
 }
 
+test "a second date on a day off is refused, and isn't taken for a note" with scenarios {
+  check_refused(
+    sample_rules,
+    "day | 2027-03-05\nscene | 1 | 1 | 1\noff | 2027-03-06 | 2027-03-07\nday\nscene | 2 | 1 | 1\n",
+    "schedule.txt:3: a note can't be just a date: each day needs a line of its own",
+  )
+}
+
+test "a pasted date is refused as a note, as a typed one is" with scenarios {
+  check_refused(
+    sample_rules + "unavailable | 2 | 2027-03-08\n",
+    "day | 2027-03-05\noff | 2027-03-06 | \u{200e}2027-03-07\nday\nscene | 1 | 1 | 2\n",
+    "schedule.txt:2: a note can't be just a date: each day needs a line of its own",
+  )
+}
+
 test "a scene's description may be a date" {
   expect refusal(monday + "scene | 1 | 1 | 1 | 2027-03-04") == "accepted"
 }
@@ -132,6 +148,17 @@ test "a scene's parts have to add up to the whole" {
     == `4: scene 7 is scheduled twice: write each part's pages as in "3/8 of 2"`
   expect refusal(first + "scene | 7 | 1 5/8 of all")
     == `4: "all" isn't a length such as 2, 3/8 or 2 3/8`
+}
+
+test "parts that don't add up in a revised schedule are refused with that file's line"
+    with scenarios {
+  start = monday + "scene | 7 | 1 3/8 of 3 | 1\nday\n"
+  check_refused(
+    rules_for(["1 | Mara"]),
+    start + "scene | 7 | 1 5/8 of 3 | 1\n",
+    "revised.txt:2: the parts of scene 7 add up to 2 7/8 pages, not 3",
+    revised: start + "scene | 7 | 1 4/8 of 3 | 1\n",
+  )
 }
 
 test "keywords ignore case, and so does the `of` in a part's length" {
@@ -206,4 +233,12 @@ test "any other letter, digit, accent or word makes another name" {
   pieces = ["", "a", "á", "b", "i", "í", "z", "ż", "s", "ş", "0", "7", "-", " c", "c", "б", "東"]
   (one, other) = (each(pieces), each(pieces))
   expect is_same_name("1{one}", "1{other}") == (one == other)
+}
+
+test "Lisboa isn't Lisbon, and scene 07 isn't scene 7" with scenarios {
+  lisboa = "base | Lisbon\nminimum gap | 1 | shoot days\ncast | 1 | Ines | Lisboa"
+  sevens = "day | 2027-03-02\nscene | 7 | 1 | 1\nscene | 07 | 1 | 1"
+  printed = run_dood(lisboa, sevens).stdout
+  expect printed.contains("1 Ines    T       SWF     T\n")
+  expect printed.contains("Scenes: 2. Pages: 2.\n")
 }
