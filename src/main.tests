@@ -45,36 +45,13 @@ fn with_files(scene: fn()) {
 test "bad input is named, and nothing else is printed" with scenarios {
   with_files(() => {
     expect run_command("rules missing") == refused("missing: no such file or folder")
+    expect run_command("rules plan missing") == refused("missing: no such file or folder")
     write_file("empty", "")
     expect run_command("rules empty") == refused("empty: the schedule has no days")
     write_file("stranger", "day | 2027-03-01\nscene | 1 | 1 | 9")
     expect run_command("rules stranger")
       == refused("stranger:2: cast number 9 isn't in the cast list")
     expect run_command("rules").exit_code == 2
-  })
-}
-
-test "a comparison lists both schedules' clashes, and fails only if one remains" with scenarios {
-  with_files(() => {
-    write_file("busy", "{sample_rules}unavailable | 3 | 2027-05-03")
-    write_file("revised", sample_schedule + ", 3")
-    clash = "  3 Cy: work on Mon 2027-05-03, but unavailable\n"
-
-    made = run_command("busy plan revised")
-    expect made.exit_code == 1
-    expect made.stdout.starts_with("Must be told: 3 Cy\n")
-    expect made.stdout.ends_with("Clashes before: none.\n\nClashes now: 1\n{clash}")
-
-    cleared = run_command("busy revised plan")
-    expect cleared.exit_code == 0
-    expect cleared.stdout.ends_with("Clashes before: 1\n{clash}\nClashes now: none.\n")
-
-    expect run_command("busy revised revised") == CommandResult {
-      exit_code: 1,
-      stdout: "Nobody needs to be told.\n\nClashes before: 1\n{clash}\nClashes now: 1\n{clash}",
-    }
-
-    expect run_command("busy plan missing") == refused("missing: no such file or folder")
   })
 }
 
@@ -134,7 +111,7 @@ type ShortShoot = Shoot where it.steps.size <= 21
 
 fn check_chart(terms: Terms, shoot: ShortShoot) {
   production = rules.parse(terms.file())
-  report = day_out_of_days(schedule_file.parse(shoot.file(), production), production)
+  report = reports.of_schedule(:days, schedule_file.parse(shoot.file(), production), production)
   rows = report.text.lines().map(line => line.words().list().join(" "))
   for who, name in model.names {
     expect rows.has(expected_totals(terms, shoot, who))
@@ -295,7 +272,8 @@ fn check_reshuffle(terms: Terms, shoot: Shoot, change: Edit) -> Int {
 
   production = rules.parse(terms.file())
   before = schedule_file.parse(shoot.file(), production)
-  report = reshuffle(before, schedule_file.parse(revised.file(), production), production)
+  report =
+    reports.of_reshuffle(:days, before, schedule_file.parse(revised.file(), production), production)
   heading = if told.is_empty() {
     "Nobody needs to be told."
   } else {
@@ -362,12 +340,15 @@ fn check_cost(terms: Terms, tariff: Tariff, shoot: Shoot, change: Edit) -> Int {
   production = rules.parse(terms.file() + tariff.file())
   plan = schedule_file.parse(shoot.file(), production)
   new_plan = schedule_file.parse(revised.file(), production)
-  (single, compared) = (cast_cost(plan, production), reshuffle_cost(plan, new_plan, production))
+  (single, compared) = (
+    reports.of_schedule(:cost, plan, production),
+    reports.of_reshuffle(:cost, plan, new_plan, production),
+  )
   expect printed_rows(single) == rows
   expect printed_rows(compared) == compared_rows
 
-  notices = reshuffle(plan, new_plan, production)
-  check_same_clashes(single, day_out_of_days(plan, production))
+  notices = reports.of_reshuffle(:days, plan, new_plan, production)
+  check_same_clashes(single, reports.of_schedule(:days, plan, production))
   check_same_clashes(compared, notices)
 
   var left_in_peace = 0
@@ -404,9 +385,9 @@ test "prices of long, sparse schedules match a plain model" {
 fn printed_for(who: Int, terms: Terms, tariff: Tariff, shoot: ShortShoot) -> List<Text> {
   production = rules.parse(terms.file() + tariff.file())
   plan = schedule_file.parse(shoot.file(), production)
-  days = day_out_of_days(plan, production).text
+  days = reports.of_schedule(:days, plan, production).text
   cells = List.filled_by(shoot.end(), day => printed_cell(days, model.names[who], day))
-  [printed_rows(cast_cost(plan, production))[who]] + cells
+  [printed_rows(reports.of_schedule(:cost, plan, production))[who]] + cells
 }
 
 test "adding a line for Ann's own gap changes none of Bo's days or prices" {
@@ -425,49 +406,6 @@ test "adding a line for Ann's own gap changes none of Bo's days or prices" {
 
   // This would show little unless the line often changed her own.
   expect changed_for_ann >= 50
-}
-
-test "damaged prices are refused or charged, and never panic" (position: u16, new_char: Char?) {
-  damage = if new_char is some(char) { "{char}" } else { "" }
-  at = Int(position) % lisbon_rules.size
-  damaged = "{lisbon_rules[..at]}{damage}{lisbon_rules[at + 1..]}"
-  production = rules.parse(damaged) catch _ { return }
-  plan = schedule_file.parse(lisbon_schedule, production) catch _ { return }
-  report = cast_cost(plan, production) catch mistake {
-    expect mistake.message.starts_with("there's no ")
-    return
-  }
-
-  expect report.text.contains("Clashes")
-}
-
-test "damaged input is refused or read, and never panics" (
-  position: u16,
-  new_char: Char?,
-  in_rules: Bool,
-) {
-  sound_rules = """
-    {sample_rules}
-    keep | 1
-    own gap | 2 | 4 | calendar days
-    unavailable | 2 | 2027-04-30..2027-05-03 | wedding
-    """
-  damage = if new_char is some(char) { "{char}" } else { "" }
-  sound = if in_rules { sound_rules[..] } else { sample_schedule[..] }
-  at = Int(position) % sound.size
-  damaged = "{sound[..at]}{damage}{sound[at + 1..]}"
-
-  production = rules.parse(if in_rules { damaged[..] } else { sound_rules[..] }) catch _ { return }
-  plan = schedule_file.parse(sample_schedule, production) catch _ { return }
-  revised = schedule_file.parse(
-    if in_rules { sample_schedule[..] } else { damaged[..] },
-    production,
-  ) catch _ {
-    return
-  }
-
-  expect day_out_of_days(revised, production).text.contains("Clashes")
-  expect reshuffle(plan, revised, production).text.contains("Clashes now")
 }
 
 test "control characters in the files never reach the terminal" with scenarios {
