@@ -56,7 +56,68 @@ test "a mistake is refused with its line" {
   expect refusal("cast | one | Ann") == `1: "one" isn't a cast number`
   expect refusal("cast | 1 |").starts_with(`1: expected "cast | NUMBER | NAME`)
   expect refusal("keep | 1") == "1: cast number 1 isn't in the cast list"
-  expect refusal("kepe | 1").starts_with("1: expected a line that starts with")
+}
+
+// These are in the order in which they're looked for. Those in one group are found in one pass, so
+// of them the earlier line is named.
+const mistakes_by_pass: List<List<Text>> = [
+  ["# A soft\u{b}break"],
+  ["base | Bath # or Bristol"],
+  ["cast | one | Ann"],
+  ["keep | 9", "own gap | 1 | 0 | shoot days", "unavailable | 1 | soon", "kepe | 1"],
+  ["minimum gap | 0 | shoot days"],
+  ["days off | yes"],
+  ["rate | 1 | 65.5"],
+  ["hold pay | 101"],
+  ["travel pay | 101"],
+  ["per diem | Rome | 65.5"],
+  ["fare | Rome | ROME | 10"],
+]
+
+// Returns rules that start with these lines, and have whatever else is needed after them.
+fn starting_with(first: Str, second: Str) -> Text {
+  var text = "{first}\n{second}\ncast | 1 | Ann\n"
+  if not text.contains("base |") { text.add("base | London\n") }
+  if not text.contains("minimum gap |") { text.add("minimum gap | 3 | shoot days\n") }
+  text
+}
+
+test "of two mistakes, the one that's looked for first is named, wherever it is" {
+  (pass, other_pass) = (each(0..mistakes_by_pass.size), each(0..mistakes_by_pass.size))
+  (first, second) = (each(mistakes_by_pass[pass]), each(mistakes_by_pass[other_pass]))
+  if first == second { return }
+  text = starting_with(first, second)
+  if pass <= other_pass {
+    expect parse(text) fails Mistake { line: some(1), .. }
+  } else {
+    expect parse(text) fails Mistake { line: some(2), .. }
+  }
+}
+
+test "of several mistakes, only one is reported" with scenarios {
+  plan = "day | 2027-03-01\nscene | 7 | 1 3/8 of 3 | 1\nday\nscene | 7 | 1 5/8 of 3 | 1\n"
+  check_refused(
+    rules_for(["1 | Mara"], gap: "0 | calendar days") + "rate | 1 | 65.5\nkeep | 9\n",
+    plan,
+    "rules.txt:5: cast number 9 isn't in the cast list",
+  )
+  check_refused(
+    """
+      fare | Rome | ROME | 10
+      rate | 1 | 65.5
+      base | London
+      cast | 1 | Mara
+      minimum gap | 0 | calendar days
+      """,
+    plan,
+    "rules.txt:5: the minimum gap has to be a whole number, of at least 1",
+  )
+}
+
+test "a line of an unknown kind is refused with a list of the kinds" {
+  expect refusal("kepe | 1")
+    == "1: expected a line that starts with base, minimum gap, days off, cast, keep, own gap, "
+      + "unavailable, rate, hold pay, travel pay, per diem or fare"
 }
 
 test "unavailable dates have to be real, in order, and for someone in the cast" {
