@@ -57,7 +57,8 @@ fn price(plan: Schedule, booked: Booking, given: Prices) -> Bill {
   due = if paid_days == 0 {
     0
   } else {
-    fees.total(booked.statuses, given.rate(booked.performer), given)
+    rate = given.rate(booked.performer.number, booked.performer.name)
+    fees.total(booked.statuses, rate, given)
   }
 
   spent = expenses.total(plan, booked, given)

@@ -1,13 +1,13 @@
 import server/scenarios
 import ./lines { Mistake }
 import ./main { refused, run_cost, run_dood }
-import ./rules
+import ./rules_file
 import ./samples { rules_for }
 import ./schedule_file
 
 // Ann works two days in Rome, and Bo has no scenes.
 fn bills_for(given: Str) -> List<Bill> {
-  production = rules.parse("""
+  production = rules_file.parse("""
     base | London
     minimum gap | 3 | shoot days
     cast | 1 | Ann

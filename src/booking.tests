@@ -1,13 +1,13 @@
 import server/scenarios { CommandResult }
 import ./main { run_dood }
-import ./rules
+import ./rules_file
 import ./samples { chart_key }
 import ./schedule_file
 
 // Returns one performer's codes, with a dot for a blank. In `pattern`, w is a day with one of their
 // scenes, d is a shoot day without one, o is a day off, and any other word is a move to there.
 fn codes(pattern: Str, settings: Str, home: Str = "London") -> Text {
-  production = rules.parse("base | London\ncast | 1 | Ann | {home}\n{settings}")
+  production = rules_file.parse("base | London\ncast | 1 | Ann | {home}\n{settings}")
   var text = "off | 2027-02-28\n"
   for at, letter in pattern.words().list() {
     match letter {

@@ -1,12 +1,12 @@
 import server/scenarios { CommandResult }
 import ./main { run_dood }
-import ./rules
+import ./rules_file
 import ./samples { rules_for, sample_rules }
 import ./schedule_file
 
 // Each schedule is written on one line, with semicolons for its line breaks.
 fn compare(old_text: Str, new_text: Str) -> Text {
-  production = rules.parse(rules_for(["1 | Ann", "2 | Bo"], gap: "2 | shoot days"))
+  production = rules_file.parse(rules_for(["1 | Ann", "2 | Bo"], gap: "2 | shoot days"))
   before = schedule_file.parse(old_text.replace(";", "\n"), production)
   after = schedule_file.parse(new_text.replace(";", "\n"), production)
   old_bookings = booking.book_cast(before, production)

@@ -1,7 +1,7 @@
 import server/scenarios { CommandResult }
 import ./lines { Mistake }
 import ./main { run_cost }
-import ./rules
+import ./rules_file
 import ./schedule_file
 
 // Each price has a digit to itself, so that a total shows how often each was charged.
@@ -17,8 +17,9 @@ const all_prices = """
 // In `pattern`, w is a day with one of Ann's scenes, d is a shoot day without one, o is a day off,
 // and any other word is a move to there. Three free days release her.
 fn spent(pattern: Str, home: Str = "London", given: Str = all_prices) -> Expenses {
-  production =
-    rules.parse("base | London\nminimum gap | 3 | shoot days\ncast | 1 | Ann | {home}\n{given}")
+  production = rules_file.parse(
+    "base | London\nminimum gap | 3 | shoot days\ncast | 1 | Ann | {home}\n{given}"
+  )
   var text = "off | 2027-02-28\n"
   for at, word in pattern.words().list() {
     text.add(match word {

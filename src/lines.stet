@@ -44,6 +44,13 @@ fn is_soft_break(char: Char) -> Bool {
   char is '\u{b}' | '\u{c}' | '\u{85}' | '\u{2028}' | '\u{2029}'
 }
 
+// Finds a line that may only be given once.
+pub fn setting(all: [Line], keyword: Str) -> Line? {
+  found = all.filter(line => line.keyword == keyword)
+  if found.size > 1 { fail found[1].mistake("\"{keyword}\" is given twice") }
+  found.first()
+}
+
 pub fn Line.mistake(self, take message: Text) -> Mistake { Mistake { line: @number, message } }
 
 // Fails unless the line has at most `most` fields, of which the first `required` aren't blank.

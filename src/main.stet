@@ -7,7 +7,7 @@ import io
 import system
 import ./lines { Mistake }
 import ./reports { Report, Subject }
-import ./rules
+import ./rules_file
 import ./schedule_file
 
 // Prints each performer's work, hold and travel days. Exits with 1 if anyone is booked, or kept
@@ -50,7 +50,7 @@ fn run(options: Options) -> Report {
     }
   }
 
-  production = load(options.rules, text => rules.parse(text))
+  production = load(options.rules, text => rules_file.parse(text))
   plan = load(options.schedule, text => schedule_file.parse(text, production))
   second = options.revised.map(file => load(file, text => schedule_file.parse(text, production)))
   subject: Subject = if options.cost { :cost } else { :days }

@@ -6,7 +6,7 @@ import ./clashes { printed_clashes }
 import ./model { Shoot, Step, Strip, Tariff, Terms }
 import ./model_edits { Edit, edited, random_edit }
 import ./reports { Report }
-import ./rules
+import ./rules_file
 import ./schedule_file
 
 // Reads a performer's cell off the printed chart, by the column that's under the date's heading.
@@ -64,7 +64,7 @@ fn expected_summary(shoot: Shoot) -> Text {
 type ShortShoot = Shoot where it.steps.size <= 21
 
 fn check_chart(terms: Terms, shoot: ShortShoot) {
-  production = rules.parse(terms.file())
+  production = rules_file.parse(terms.file())
   report = reports.of_schedule(:days, schedule_file.parse(shoot.file(), production), production)
   rows = report.text.lines().map(line => line.words().list().join(" "))
   for who, name in model.names {
@@ -146,7 +146,7 @@ fn check_reshuffle(terms: Terms, shoot: Shoot, change: Edit) -> Int {
     notices.add(notice)
   }
 
-  production = rules.parse(terms.file())
+  production = rules_file.parse(terms.file())
   before = schedule_file.parse(shoot.file(), production)
   report =
     reports.of_reshuffle(:days, before, schedule_file.parse(revised.file(), production), production)
@@ -213,7 +213,7 @@ fn check_cost(terms: Terms, tariff: Tariff, shoot: Shoot, change: Edit) -> Int {
     compared_rows.push("{title} {model.show_cents(had[6])} {model.show_cents(has[6])} {changes}")
   }
 
-  production = rules.parse(terms.file() + tariff.file())
+  production = rules_file.parse(terms.file() + tariff.file())
   plan = schedule_file.parse(shoot.file(), production)
   new_plan = schedule_file.parse(revised.file(), production)
   (single, compared) = (
@@ -259,7 +259,7 @@ test "prices of long, sparse schedules match a plain model" {
 
 // Returns one performer's row of prices, and then their cells in the chart.
 fn printed_for(who: Int, terms: Terms, tariff: Tariff, shoot: ShortShoot) -> List<Text> {
-  production = rules.parse(terms.file() + tariff.file())
+  production = rules_file.parse(terms.file() + tariff.file())
   plan = schedule_file.parse(shoot.file(), production)
   days = reports.of_schedule(:days, plan, production).text
   cells = List.filled_by(shoot.end(), day => printed_cell(days, model.names[who], day))

@@ -1,10 +1,12 @@
 // The prices come first, so that their line numbers start at 1.
 import server/scenarios { CommandResult }
+import ./lines { Line }
 import ./main { check_refused, run_dood }
+import ./rules_file
 import ./samples { chart_key, rules_for, sample_rules, sample_schedule }
 
 fn read(text: Str) -> Prices {
-  rules.parse("{text}\n" + rules_for(["1 | Ann", "2 | Bo"])).prices
+  rules_file.parse("{text}\n" + rules_for(["1 | Ann", "2 | Bo"])).prices
 }
 
 // Returns what's wrong with the prices, after its line number.

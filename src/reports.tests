@@ -1,6 +1,6 @@
 import server/scenarios { CommandResult }
 import ./main { run_dood }
-import ./rules
+import ./rules_file
 import ./samples { lisbon_rules, lisbon_schedule, sample_rules, sample_schedule }
 import ./schedule_file
 
@@ -28,7 +28,7 @@ test "damaged prices are refused or charged, and never panic" (position: u16, ne
   damage = if new_char is some(char) { "{char}" } else { "" }
   at = Int(position) % lisbon_rules.size
   damaged = "{lisbon_rules[..at]}{damage}{lisbon_rules[at + 1..]}"
-  production = rules.parse(damaged) catch _ { return }
+  production = rules_file.parse(damaged) catch _ { return }
   plan = schedule_file.parse(lisbon_schedule, production) catch _ { return }
   report = of_schedule(:cost, plan, production) catch mistake {
     expect mistake.message.starts_with("there's no ")
@@ -53,7 +53,10 @@ test "damaged input is refused or read, and never panics" (
   at = Int(position) % sound.size
   damaged = "{sound[..at]}{damage}{sound[at + 1..]}"
 
-  production = rules.parse(if in_rules { damaged[..] } else { sound_rules[..] }) catch _ { return }
+  production = rules_file.parse(if in_rules { damaged[..] } else { sound_rules[..] }) catch _ {
+    return
+  }
+
   plan = schedule_file.parse(sample_schedule, production) catch _ { return }
   revised = schedule_file.parse(
     if in_rules { sample_schedule[..] } else { damaged[..] },

@@ -6,6 +6,7 @@ import ./names
 import ./pages { Eighths }
 import ./places { Place }
 import ./rules { Rules }
+import ./rules_file
 import ./schedule { Day, Scene, Schedule }
 import ./schedule_spec {
   all_scenes, only_moves_change_place, only_shoot_days_have_scenes, parts_add_up,
@@ -125,7 +126,7 @@ fn parse_cast(line: Line, words: [Str], production: Rules) -> List<Int> {
 
   var cast = List<Int>()
   for word in words {
-    number = rules.listed_number(production.cast, line, word)
+    number = rules_file.listed_number(production.cast, line, word)
     if cast.has(number) {
       fail line.mistake("cast number {number} is in this scene twice")
     }

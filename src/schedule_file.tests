@@ -5,7 +5,9 @@ import ./samples { rules_for, sample_rules }
 
 const monday = "day | 2027-03-01\n"
 
-fn read(text: Str) -> Schedule { parse(text, rules.parse(rules_for(["1 | Ann", "2 | Bo"]))) }
+fn read(text: Str) -> Schedule {
+  parse(text, rules_file.parse(rules_for(["1 | Ann", "2 | Bo"])))
+}
 
 // Returns what's wrong with the schedule, after its line number.
 fn refusal(text: Str) -> Text {

@@ -1,3 +1,4 @@
+import time
 import unicode
 import server/scenarios { CommandResult }
 import ./main { check_refused, run_dood }
