@@ -54,9 +54,10 @@ pub fn setting(all: [Line], keyword: Str) -> Line? {
 pub fn Line.mistake(self, take message: Text) -> Mistake { Mistake { line: @number, message } }
 
 // Fails unless the line has at most `most` fields, of which the first `required` aren't blank.
+// `form` names the fields that follow the keyword.
 pub fn Line.check_form(self, form: Str, required: Size, most: Size) {
   if not required <= @fields.size <= most or @fields[..required].any(field => field.is_empty()) {
-    fail @mistake("expected \"{form}\"")
+    fail @mistake("expected \"{@keyword} | {form}\"")
   }
 }
 

@@ -5,39 +5,45 @@ import ./places { Place }
 import ./prices { Percent, Prices, Rate, route }
 import ./rules { Absence, GapLength, GapUnit, Minimum, Performer, Policy, Rules }
 
+// The kinds of line, in the order in which they're listed to someone who writes another.
+table Kind    | keyword: Str {
+  base        | "base"
+  minimum_gap | "minimum gap"
+  days_off    | "days off"
+  cast        | "cast"
+  keep        | "keep"
+  own_gap     | "own gap"
+  unavailable | "unavailable"
+  rate        | "rate"
+  hold_pay    | "hold pay"
+  travel_pay  | "travel pay"
+  per_diem    | "per diem"
+  fare        | "fare"
+}
+
+// A line may rely on a later one, so the file is read in passes, each for its own kinds of line.
+// Only the first mistake is reported, so the order of the passes decides which one that is.
 pub fn parse(text: Str) -> Rules {
   all = lines.split(text)
   base = parse_base(all)
   var cast = parse_cast(all, base)
-  for line in all {
-    match line.keyword {
-      "keep" => {
-        line.check_form("keep | CAST NUMBER", 1, 1)
-        cast[listed_number(cast, line, line.field(0))].is_kept = true
-      }
-      "own gap" => {
-        line.check_form("own gap | CAST NUMBER | NUMBER | calendar days or shoot days", 3, 3)
-        edit performer = cast[listed_number(cast, line, line.field(0))]
-        if performer.own_gap is not none {
-          fail line.mistake("the own gap for cast number {performer.number} is given twice")
-        }
+  add_personal_terms(edit cast, all)
+  policy = parse_policy(all)
+  Rules { base, policy, cast, prices: parse_prices(all, cast) }
+}
 
-        performer.own_gap = parse_minimum(line, line.field(1), line.field(2))
-      }
-      "unavailable" => {
-        line.check_form("unavailable | CAST NUMBER | DATE or DATE..DATE | REASON", 2, 3)
-        cast[listed_number(cast, line, line.field(0))].absences.push(parse_absence(line))
-      }
-      "base" | "cast" | "minimum gap" | "days off" => {}
-      "rate" | "hold pay" | "travel pay" | "per diem" | "fare" => {}
-      else => fail line.mistake(
-        "expected a line that starts with base, minimum gap, days off, cast, keep, own gap, "
-          + "unavailable, rate, hold pay, travel pay, per diem or fare"
-      )
-    }
-  }
+fn kind_of(line: Line) -> Kind {
+  if Kind.all.first_where(kind => kind.keyword == line.keyword) is some(found) { return found }
+  keywords = Kind.all.map(kind => kind.keyword)
+  last = keywords.size - 1
+  fail line.mistake(
+    "expected a line that starts with {keywords[..last].join(", ")} or {keywords[last]}"
+  )
+}
 
-  Rules { base, policy: parse_policy(all), cast, prices: parse_prices(all, cast) }
+fn required_setting(all: [Line], kind: Kind) -> Line {
+  lines.setting(all, kind.keyword)
+    else fail Mistake { message: "there's no \"{kind.keyword}\" line" }
 }
 
 // Reads a cast number, which has to be in the cast list, since a slip would lose someone's call.
@@ -51,8 +57,8 @@ pub fn listed_number(cast: Map<Int, Performer>, line: Line, text: Str) -> Int {
 }
 
 fn parse_base(all: [Line]) -> Place {
-  line = lines.setting(all, "base") else fail Mistake { message: "there's no \"base\" line" }
-  line.check_form("base | PLACE", 1, 1)
+  line = required_setting(all, :base)
+  line.check_form("PLACE", 1, 1)
   places.parse(line, line.field(0))
 }
 
@@ -63,8 +69,8 @@ fn parse_cast(all: [Line], base: Place) -> Map<Int, Performer> {
 
   var performers = List<Performer>(), numbers = Set<Int>()
   for line in all {
-    if line.keyword != "cast" { continue }
-    line.check_form("cast | NUMBER | NAME | HOME", 2, 3)
+    if line.keyword != Kind.cast.keyword { continue }
+    line.check_form("NUMBER | NAME | HOME", 2, 3)
     number = line.cast_number(line.field(0))
     if not numbers.add(number) { fail line.mistake("cast number {number} is listed twice") }
     home = if line.field(2).is_empty() { base } else { places.parse(line, line.field(2)) }
@@ -73,6 +79,36 @@ fn parse_cast(all: [Line], base: Place) -> Map<Int, Performer> {
 
   performers.sort_by(performer => performer.number)
   Map.of(performers, performer => (performer.number, performer))
+}
+
+// Reads the lines that add to a performer. This pass also refuses any line of an unknown kind.
+fn add_personal_terms(edit cast: Map<Int, Performer>, all: [Line]) {
+  for line in all {
+    kind = kind_of(line)
+    if kind == :keep { add_keep(edit cast, line) }
+    if kind == :own_gap { add_own_gap(edit cast, line) }
+    if kind == :unavailable { add_absence(edit cast, line) }
+  }
+}
+
+fn add_keep(edit cast: Map<Int, Performer>, line: Line) {
+  line.check_form("CAST NUMBER", 1, 1)
+  cast[listed_number(cast, line, line.field(0))].is_kept = true
+}
+
+fn add_own_gap(edit cast: Map<Int, Performer>, line: Line) {
+  line.check_form("CAST NUMBER | NUMBER | calendar days or shoot days", 3, 3)
+  edit performer = cast[listed_number(cast, line, line.field(0))]
+  if performer.own_gap is not none {
+    fail line.mistake("the own gap for cast number {performer.number} is given twice")
+  }
+
+  performer.own_gap = parse_minimum(line, line.field(1), line.field(2))
+}
+
+fn add_absence(edit cast: Map<Int, Performer>, line: Line) {
+  line.check_form("CAST NUMBER | DATE or DATE..DATE | REASON", 2, 3)
+  cast[listed_number(cast, line, line.field(0))].absences.push(parse_absence(line))
 }
 
 fn parse_absence(line: Line) -> Absence {
@@ -93,9 +129,8 @@ fn parse_absence(line: Line) -> Absence {
 }
 
 fn parse_policy(all: [Line]) -> Policy {
-  line = lines.setting(all, "minimum gap")
-    else fail Mistake { message: "there's no \"minimum gap\" line" }
-  line.check_form("minimum gap | NUMBER | calendar days or shoot days", 2, 2)
+  line = required_setting(all, :minimum_gap)
+  line.check_form("NUMBER | calendar days or shoot days", 2, 2)
   minimum_gap = parse_minimum(line, line.field(0), line.field(1))
   Policy { minimum_gap, pays_days_off: parse_days_off(all) }
 }
@@ -113,8 +148,8 @@ fn parse_minimum(line: Line, length_text: Str, unit_text: Str) -> Minimum {
 }
 
 fn parse_days_off(all: [Line]) -> Bool {
-  line = lines.setting(all, "days off") else return false
-  line.check_form("days off | paid or unpaid", 1, 1)
+  line = lines.setting(all, Kind.days_off.keyword) else return false
+  line.check_form("paid or unpaid", 1, 1)
   match line.field(0).lower_ascii() {
     "paid" => true
     "unpaid" => false
@@ -125,8 +160,8 @@ fn parse_days_off(all: [Line]) -> Bool {
 fn parse_prices(all: [Line], cast: Map<Int, Performer>) -> Prices {
   Prices {
     rates: parse_rates(all, cast),
-    hold_pay: parse_percent(all, "hold pay"),
-    travel_pay: parse_percent(all, "travel pay"),
+    hold_pay: parse_percent(all, :hold_pay),
+    travel_pay: parse_percent(all, :travel_pay),
     per_diems: parse_per_diems(all),
     fares: parse_fares(all),
   }
@@ -135,8 +170,8 @@ fn parse_prices(all: [Line], cast: Map<Int, Performer>) -> Prices {
 fn parse_rates(all: [Line], cast: Map<Int, Performer>) -> Map<Int, Rate> {
   var rates = Map<Int, Rate>()
   for line in all {
-    if line.keyword != "rate" { continue }
-    line.check_form("rate | CAST NUMBER | DAY RATE | WEEKLY RATE", 2, 3)
+    if line.keyword != Kind.rate.keyword { continue }
+    line.check_form("CAST NUMBER | DAY RATE | WEEKLY RATE", 2, 3)
     number = listed_number(cast, line, line.field(0))
     if rates.has(number) {
       fail line.mistake("the rate for cast number {number} is given twice")
@@ -161,19 +196,19 @@ fn parse_rates(all: [Line], cast: Map<Int, Performer>) -> Map<Int, Rate> {
   rates
 }
 
-fn parse_percent(all: [Line], keyword: Str) -> Percent {
-  line = lines.setting(all, keyword) else return 100
-  line.check_form("{keyword} | PERCENTAGE", 1, 1)
+fn parse_percent(all: [Line], kind: Kind) -> Percent {
+  line = lines.setting(all, kind.keyword) else return 100
+  line.check_form("PERCENTAGE", 1, 1)
   some(some(percent)) = line.field(0).parse_digits(10).map(number => Percent.of(number))
-    else fail line.mistake("{keyword} has to be a whole number, from 0 to 100")
+    else fail line.mistake("{kind.keyword} has to be a whole number, from 0 to 100")
   percent
 }
 
 fn parse_per_diems(all: [Line]) -> Map<Text, Amount> {
   var per_diems = Map<Text, Amount>()
   for line in all {
-    if line.keyword != "per diem" { continue }
-    line.check_form("per diem | PLACE | AMOUNT", 2, 2)
+    if line.keyword != Kind.per_diem.keyword { continue }
+    line.check_form("PLACE | AMOUNT", 2, 2)
     place = places.parse(line, line.field(0))
     if per_diems.has(place.key) {
       fail line.mistake("the per diem for {place.name} is given twice")
@@ -188,8 +223,8 @@ fn parse_per_diems(all: [Line]) -> Map<Text, Amount> {
 fn parse_fares(all: [Line]) -> Map<(Text, Text), Amount> {
   var fares = Map<(Text, Text), Amount>()
   for line in all {
-    if line.keyword != "fare" { continue }
-    line.check_form("fare | PLACE | PLACE | AMOUNT", 3, 3)
+    if line.keyword != Kind.fare.keyword { continue }
+    line.check_form("PLACE | PLACE | AMOUNT", 3, 3)
     (from, to) = (places.parse(line, line.field(0)), places.parse(line, line.field(1)))
     if from.key == to.key { fail line.mistake("this fare is from {from.name} to itself") }
     if fares.has(route(from, to)) {

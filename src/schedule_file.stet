@@ -66,7 +66,7 @@ fn parse_day(line: Line, place: Place) -> Day {
 
   match line.keyword {
     "day" | "off" => {
-      line.check_form("{line.keyword} | DATE | NOTE", 0, 2)
+      line.check_form("DATE | NOTE", 0, 2)
 
       // If two days were meant, every undated day after them would come a day early.
       if lines.is_only_date(line.field(1)) {
@@ -108,7 +108,7 @@ fn day_in_calendar(line: Line, day_number: Int) -> time.DayNumber {
 }
 
 fn parse_scene(line: Line, production: Rules) -> Scene {
-  line.check_form("scene | NUMBER | PAGES | CAST | DESCRIPTION", 2, 4)
+  line.check_form("NUMBER | PAGES | CAST | DESCRIPTION", 2, 4)
   (length_text, whole_text) = cut_at_of(line.field(1))
   length = parse_length(line, length_text)
   part_of = whole_text.map(text => parse_length(line, text))
