@@ -36,7 +36,8 @@ pub fn book_cast(plan: Schedule, production: Rules) -> List<Booking> {
   })
 }
 
-// Returns the performer's status on each of the days.
+// Returns the performer's status on each of the days. The schedule's spare days have no scenes, so
+// every work day has a day before it and a day after it to travel on.
 pub fn book(plan: Schedule, performer: Performer, policy: Policy) -> List<Status> {
   claim never panics
   claim result.size == plan.days.size

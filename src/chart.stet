@@ -22,7 +22,7 @@ fn weeks(plan: Schedule, bookings: [Booking]) -> List<Text> {
   titles = day_titles(plan)
   clashing = bookings.map(booked => Set.of(clashes.find(plan, booked).map(clash => clash.at)))
 
-  // The spare day at each end is shown only if someone travels on it.
+  // The spare day at each end isn't in the file, so it's shown only if someone travels on it.
   last = plan.days.size - 1
   var start = if anyone_travels(bookings, 0) { 0 } else { 1 }
   stop = if anyone_travels(bookings, last) { last + 1 } else { last }

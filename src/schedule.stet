@@ -22,6 +22,10 @@ pub type DayKind = shoot | off | move
 pub data Day { kind: DayKind, place: Place, scenes: List<Scene> = [] }
 
 // `days` has every calendar day from `first_day` on, so a day's position gives its date.
+//
+// Its first and last are spare days: days off that aren't in the file. Someone who works away from
+// home on the file's first or last day travels on one, and so that travel has a position like any
+// other. `first_day` is therefore the day before the file's first, which is at position 1.
 pub type Schedule { pub readonly first_day: time.DayNumber, pub readonly days: List<Day> }
   claim has_spare_ends(@days)
   claim only_shoot_days_have_scenes(@days)

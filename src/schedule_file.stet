@@ -21,8 +21,10 @@ spec fn scenes_of(strips: [Strip]) -> [Scene] { strips.map(strip => strip.scene)
 pub fn parse(text: Str, production: Rules) -> Schedule {
   all = lines.split(text)
   first = all.first() else fail Mistake { message: "the schedule has no days" }
+
+  // A schedule starts with a spare day, so its first day is the one before the file's.
   first_day = day_in_calendar(first, parse_start(first) - 1)
-  var days: List<Day> = [Day { kind: :off, place: production.base }]
+  var days: List<Day> = [spare_day(production.base)]
   var strips = List<Strip>()
   for line in all {
     invariant days.size >= 1 and days[0].kind == :off
@@ -43,12 +45,16 @@ pub fn parse(text: Str, production: Rules) -> Schedule {
     }
   }
 
-  days.push(Day { kind: :off, place: days[days.size - 1].place })
+  days.push(spare_day(days[days.size - 1].place))
   check_total_fits(strips)
   check_repeats(strips)
   check_parts(strips)
   Schedule(first_day, days)
 }
+
+// One of these goes at each end of the file's days, so that a performer has a day on which to
+// travel to a scene on the first of them, or home from a scene on the last.
+fn spare_day(place: Place) -> Day { Day { kind: :off, place } }
 
 fn parse_start(line: Line) -> time.DayNumber {
   if line.keyword == "scene" or line.field(0).is_empty() {
@@ -94,7 +100,7 @@ fn parse_day(line: Line, place: Place) -> Day {
 // A day's date is optional, since it follows from the day before. One that's given has to agree, so
 // that a slip in a date can't open a gap and release the cast.
 fn check_date(line: Line, day_number: Int) {
-  _ = day_in_calendar(line, day_number + 1)  // There has to be a day left to travel home on.
+  _ = day_in_calendar(line, day_number + 1)  // The spare day after it needs a date too.
   expected = time.Date.from_day_number(day_number)
   written = line.field(0)
   if not written.is_empty() and line.date(written) != expected {

@@ -1,7 +1,7 @@
 // The terms that the claims about a schedule use.
 import ./schedule { Day, Scene }
 
-// There's a day off at each end that isn't in the file, on which a performer may have to travel.
+// The spare days that `Schedule` describes are days off, so they have no scenes.
 pub spec fn has_spare_ends(days: [Day]) -> Bool {
   days.size >= 2 and days[0].kind == :off and days[days.size - 1].kind == :off
 }
