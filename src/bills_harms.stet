@@ -127,7 +127,7 @@ pub proof fn is_untouched_by_own_gap(
 }
 
 // Someone with no scenes needs no prices, and costs nothing.
-pub proof fn is_free_without_scenes(
+pub proof fn costs_nothing_without_scenes(
   plan: Schedule,
   booked: Booking,
   policy: Policy,
@@ -256,8 +256,8 @@ proof fn fees_alike(before: Booking, after: Booking, rate: Rate, given: Prices, 
     weeks_alike(was, now, weekly, shift, end)
 
     // Either schedule may end first, and the dates after it add nothing.
-    ends_for_free(was, weekly, end)
-    ends_for_free(now, weekly, end + shift)
+    later_dates_add_nothing(was, weekly, end)
+    later_dates_add_nothing(now, weekly, end + shift)
   } else {
     sums_alike(old_end, at => was.get(at) else 0, new_end, at => now.get(at) else 0, shift)
   }
@@ -275,13 +275,13 @@ proof fn weeks_alike(was: [Int], now: [Int], weekly: Int, shift: Int, end: Int) 
 }
 
 // The dates after a schedule add nothing to the fees.
-proof fn ends_for_free(singles: [Int], weekly: Int, end: Int) {
+proof fn later_dates_add_nothing(singles: [Int], weekly: Int, end: Int) {
   require weekly >= 0, end >= singles.size, every single in singles { single >= 0 }
   claim least_until(singles, weekly, end) == least_until(singles, weekly, singles.size)
   decreases end - singles.size
 
   if end == singles.size { return }
-  ends_for_free(singles, weekly, end - 1)
+  later_dates_add_nothing(singles, weekly, end - 1)
   never_falls(singles, weekly, end)
 }
 

@@ -18,7 +18,12 @@ pub spec fn has_place(statuses: [Status], at: Int) -> Bool {
   is_free(statuses, at) or statuses[at] == :work
 }
 
-pub spec fn place_on(statuses: [Status], days: [Day], performer: Performer, at: Int) -> Text {
+pub spec fn performer_place(
+  statuses: [Status],
+  days: [Day],
+  performer: Performer,
+  at: Int,
+) -> Text {
   if statuses.get(at) == :work and days.get(at) is some(day) {
     day.place.key
   } else {
@@ -41,8 +46,8 @@ pub proof fn can_get_there(
 ) {
   require statuses == book(plan, performer, policy)
   require from <= to, has_place(statuses, from), has_place(statuses, to)
-  claim place_on(statuses, plan.days, performer, from)
-      == place_on(statuses, plan.days, performer, to)
+  claim performer_place(statuses, plan.days, performer, from)
+      == performer_place(statuses, plan.days, performer, to)
     or travels_between(statuses, from, to)
   decreases to - from
 
@@ -54,33 +59,6 @@ pub proof fn can_get_there(
     leaves_home_by_travel(plan, performer, policy, statuses, next - 1)
   } else {
     travels_in_gap(plan, performer, policy, statuses, from, next)
-  }
-}
-
-// Nobody goes unpaid for a working day between their scenes, unless they have at least the minimum
-// gap to themselves.
-pub proof fn is_paid_or_free(
-  statuses: [Status],
-  days: [Day],
-  previous: Int,
-  next: Int,
-  performer: Performer,
-  policy: Policy,
-) {
-  require is_gap(days, previous, next, performer)
-  require follows_rules(statuses, days, previous, next, performer, policy)
-
-  claim every at in previous + 1..next { days[at].kind == :off or statuses[at] is :hold | :travel }
-    or statuses[previous + 1..next].count(status => status == :released)
-      >= policy.minimum_gap.length
-
-  // A release leaves every day free but the journeys, and those days alone meet the minimum.
-  if earns_release(days, previous, next, performer, policy) {
-    spec start = if is_home(days[previous], performer) { previous + 1 } else { previous + 2 }
-    spec end = if is_home(days[next], performer) { next } else { next - 1 }
-    prove days[start..end].count(day => counts_toward_gap(day, policy.minimum_gap.unit))
-      >= policy.minimum_gap.length
-    prove every status in statuses[start..end] { status == :released }
   }
 }
 
@@ -129,6 +107,37 @@ pub proof fn is_never_released_for_less(
     spec end = if is_home(days[next], performer) { next } else { next - 1 }
     leaves_enough_days(days, previous, next, performer, minimum, start, end)
     prove start <= at < end and is_full_break(statuses, days, start, end, minimum)
+  }
+}
+
+// Nobody goes unpaid for a shoot or move day between their scenes, unless they have at least the
+// minimum gap to themselves.
+//
+// `is_never_released_for_less` starts from a released day, so it says nothing about a gap that has
+// none. This adds that such a gap is paid: none of its shoot or move days is left blank, or taken
+// for an unpaid day off. Only the part after the `or` is covered by both.
+pub proof fn is_paid_unless_released(
+  statuses: [Status],
+  days: [Day],
+  previous: Int,
+  next: Int,
+  performer: Performer,
+  policy: Policy,
+) {
+  require is_gap(days, previous, next, performer)
+  require follows_rules(statuses, days, previous, next, performer, policy)
+
+  claim every at in previous + 1..next { days[at].kind == :off or statuses[at] is :hold | :travel }
+    or statuses[previous + 1..next].count(status => status == :released)
+      >= policy.minimum_gap.length
+
+  // A release leaves every day free but the journeys, and those days alone meet the minimum.
+  if earns_release(days, previous, next, performer, policy) {
+    spec start = if is_home(days[previous], performer) { previous + 1 } else { previous + 2 }
+    spec end = if is_home(days[next], performer) { next } else { next - 1 }
+    prove days[start..end].count(day => counts_toward_gap(day, policy.minimum_gap.unit))
+      >= policy.minimum_gap.length
+    prove every status in statuses[start..end] { status == :released }
   }
 }
 

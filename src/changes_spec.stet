@@ -10,7 +10,7 @@ pub spec fn booked_as(plan: Schedule, booked: Booking, day: Int) -> Status? {
   if status is :work | :hold | :travel { status } else { none }
 }
 
-pub spec fn place_on(plan: Schedule, day: Int) -> Text? {
+pub spec fn company_place(plan: Schedule, day: Int) -> Text? {
   if plan.days.get(day - plan.first_day) is some(found) { found.place.key } else { none }
 }
 
@@ -41,7 +41,7 @@ pub spec fn is_changed(
 ) -> Bool {
   if booked_as(old_plan, before, day) != booked_as(new_plan, after, day) { return true }
   if booked_as(old_plan, before, day) != :work { return false }
-  place_on(old_plan, day) != place_on(new_plan, day) or any scene: SceneKey {
+  company_place(old_plan, day) != company_place(new_plan, day) or any scene: SceneKey {
     pages_of(scenes_on(old_plan, before.performer.number, day), scene)
       != pages_of(scenes_on(new_plan, after.performer.number, day), scene)
   }

@@ -57,11 +57,11 @@ pub proof fn is_no_false_alarm(plan: Schedule, booked: Booking, policy: Policy, 
   claim booked.statuses[at] is :work | :hold | :travel
     or any worked: Int { is_stranded(plan, booked, at, worked) }
 
-  if booked.statuses[at] == :rest { stays_put(plan, booked, policy, at) }
+  if booked.statuses[at] == :rest { day_off_has_a_stay(plan, booked, policy, at) }
 }
 
 // Each day off has a work day to take its place from, with no travel between them.
-proof fn stays_put(plan: Schedule, booked: Booking, policy: Policy, at: Int) {
+proof fn day_off_has_a_stay(plan: Schedule, booked: Booking, policy: Policy, at: Int) {
   require booked.statuses == book(plan, booked.performer, policy)
   require booked.statuses.get(at) == :rest
   claim stay_on(booked.statuses, at) is some(stay)

@@ -1,7 +1,7 @@
 // What must never happen to a performer's trips and nights: a night that's charged in a place where
 // they can't be, or left out when they're on location, or a trip that goes nowhere.
 import ./booking { Booking, book }
-import ./booking_harms { can_get_there, has_place, is_free, place_on, travels_between }
+import ./booking_harms { can_get_there, has_place, is_free, performer_place, travels_between }
 import ./booking_spec { earns_release, follows_rules, has_scene, is_gap }
 import ./expenses_spec { is_trip, night_place, trip_end }
 import ./rules { Performer, Policy }
@@ -41,11 +41,12 @@ pub proof fn goes_home_or_to_work(plan: Schedule, booked: Booking, policy: Polic
 // release is spent at home.
 pub proof fn sleeps_at_work_or_home(plan: Schedule, booked: Booking, policy: Policy, at: Int) {
   require booked.statuses == book(plan, booked.performer, policy), has_place(booked.statuses, at)
-  claim night_place(plan, booked, at) == place_on(booked.statuses, plan.days, booked.performer, at)
+  claim night_place(plan, booked, at)
+    == performer_place(booked.statuses, plan.days, booked.performer, at)
 
   if at < 0 { return }
   spec trip = last_trip(booked, at)
-  stays_put(plan, booked, trip, at)
+  needs_a_trip_to_move(plan, booked, trip, at)
   if trip < 0 {
     can_get_there(plan, booked.performer, policy, booked.statuses, -1, at)
   } else {
@@ -71,7 +72,7 @@ pub proof fn goes_somewhere(plan: Schedule, booked: Booking, policy: Policy, at:
       sleeps_at_work_or_home(plan, booked, policy, at - 1)
     } else {
       sleeps_at_work_or_home(plan, booked, policy, previous)
-      stays_put(plan, booked, previous, at - 1)
+      needs_a_trip_to_move(plan, booked, previous, at - 1)
     }
   } else {
     sleeps_at_work_or_home(plan, booked, policy, at - 1)
@@ -84,7 +85,8 @@ pub proof fn goes_somewhere(plan: Schedule, booked: Booking, policy: Policy, at:
 pub proof fn leads_to(plan: Schedule, booked: Booking, policy: Policy, trip: Int, at: Int) {
   require booked.statuses == book(plan, booked.performer, policy), is_trip(booked, trip)
   require trip < at, has_place(booked.statuses, at), not travels_between(booked.statuses, trip, at)
-  claim trip_end(plan, booked, trip) == place_on(booked.statuses, plan.days, booked.performer, at)
+  claim trip_end(plan, booked, trip)
+    == performer_place(booked.statuses, plan.days, booked.performer, at)
 
   goes_home_or_to_work(plan, booked, policy, trip)
   spec wait = if is_free(booked.statuses, trip + 1) {
@@ -105,10 +107,10 @@ spec fn last_trip(booked: Booking, at: Int) -> Int {
   if at < 0 { -1 } else if is_trip(booked, at) { at } else { last_trip(booked, at - 1) }
 }
 
-proof fn stays_put(plan: Schedule, booked: Booking, from: Int, to: Int) {
+proof fn needs_a_trip_to_move(plan: Schedule, booked: Booking, from: Int, to: Int) {
   require from <= to, every at in from + 1..to + 1 { not is_trip(booked, at) }
   claim night_place(plan, booked, to) == night_place(plan, booked, from)
   decreases to - from
 
-  if from < to { stays_put(plan, booked, from, to - 1) }
+  if from < to { needs_a_trip_to_move(plan, booked, from, to - 1) }
 }

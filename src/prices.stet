@@ -5,7 +5,7 @@ import ./places { Place }
 
 pub type Percent = Int where 0 <= it <= 100
 
-// A week that cost less than a day would undercut every work day, and at 0 would make them free.
+// A week that cost less than a day would undercut every work day, and at 0 would pay nothing.
 pub data Rate { daily: Amount, weekly: Amount? } where (weekly else daily) >= daily
 
 // `rates` is keyed by cast number, `per_diems` by a place's key and `fares` by `route`.

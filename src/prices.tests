@@ -33,7 +33,7 @@ test "a weekly rate is refused exactly when it's less than the day rate" {
   }
 }
 
-test "a weekly rate of 0 is refused, and doesn't make a performer free" with scenarios {
+test "a weekly rate of 0 is refused, so nobody works for nothing" with scenarios {
   check_refused(
     sample_rules + "rate | 1 | 1000 | 0\nrate | 2 | 450\n",
     sample_schedule,
