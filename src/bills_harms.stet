@@ -3,8 +3,8 @@
 import ./bills { Bill, can_be_priced, is_right }
 import ./booking { Booking, Status, book, book_cast }
 import ./booking_harms { is_free }
-import ./booking_spec { has_scene }
-import ./changes_spec { booked_as, is_changed, must_be_told }
+import ./booking_spec { booked_as, has_scene }
+import ./changes_spec { is_changed, must_be_told }
 import ./expenses_harms { goes_home_or_to_work, leads_to, sleeps_at_work_or_home }
 import ./expenses_spec { fare_due, is_night_away, is_trip, night_place, per_diem_due, trip_end }
 import ./fees_spec { fees_due, least_until, singles_due }
@@ -33,7 +33,7 @@ pub proof fn keeps_price_unless_told(
   spec new_end = after.statuses.size
   prove every at in min(0, -shift) - 1..max(old_end, new_end - shift) {
     night_place(old_plan, before, at) == night_place(new_plan, after, at + shift)
-      and paid_as(before, at) == paid_as(after, at + shift)
+      and booked_as(before, at) == booked_as(after, at + shift)
   } by {
     sleeps_alike(old_plan, before, new_plan, after, policy, at)
     is_paid_alike(old_plan, before, new_plan, after, at)
@@ -53,9 +53,9 @@ pub proof fn keeps_price_unless_told(
 
   sums_alike(
     old_end,
-    at => Int(paid_as(before, at) is not none),
+    at => Int(booked_as(before, at) is not none),
     new_end,
-    at => Int(paid_as(after, at) is not none),
+    at => Int(booked_as(after, at) is not none),
     shift,
   )
   sums_alike(
@@ -150,15 +150,10 @@ pub proof fn costs_nothing_without_scenes(
 // The rest are steps in the proof of `keeps_price_unless_told`. A date's position in the new
 // schedule is its position in the old one, plus `shift`.
 
-spec fn paid_as(booked: Booking, at: Int) -> Status? {
-  status = try booked.statuses.get(at)
-  if status is :work | :hold | :travel { status } else { none }
-}
-
 proof fn counts_paid_days(booked: Booking, end: Int) {
   require 0 <= end <= booked.statuses.size
   claim booked.statuses[..end].count(status => status is :work | :hold | :travel)
-    == range_list(0, end).sum(at => Int(paid_as(booked, at) is not none))
+    == range_list(0, end).sum(at => Int(booked_as(booked, at) is not none))
 
   if end > 0 { counts_paid_days(booked, end - 1) }
 }
@@ -174,8 +169,8 @@ proof fn is_paid_alike(
   require before.statuses.size == old_plan.days.size, after.statuses.size == new_plan.days.size
 
   spec moved = at + old_plan.first_day - new_plan.first_day
-  claim paid_as(before, at) == paid_as(after, moved)
-  claim if paid_as(before, at) == :work {
+  claim booked_as(before, at) == booked_as(after, moved)
+  claim if booked_as(before, at) == :work {
     old_plan.days[at].place.key == new_plan.days[moved].place.key
   }
 
@@ -244,7 +239,7 @@ proof fn fees_alike(before: Booking, after: Booking, rate: Rate, given: Prices, 
   spec new_end = after.statuses.size
 
   require every at in min(0, -shift)..max(old_end, new_end - shift) {
-    paid_as(before, at) == paid_as(after, at + shift)
+    booked_as(before, at) == booked_as(after, at + shift)
   }
 
   claim fees_due(before.statuses, rate, given) == fees_due(after.statuses, rate, given)

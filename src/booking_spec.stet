@@ -1,5 +1,5 @@
 // The terms that booking's claims use. They're written from the rules, and call none of its code.
-import ./booking { Status }
+import ./booking { Booking, Status }
 import ./rules { GapUnit, Minimum, Performer, Policy }
 import ./schedule { Day }
 
@@ -100,4 +100,11 @@ pub spec fn stay_on(statuses: [Status], at: Int) -> Int? {
   previous = statuses[..at].find_last_where(status => status == :work)
   if every since in (previous else -1) + 1..at { statuses[since] != :travel } { return previous }
   at + try statuses[at..].find(:work)
+}
+
+// The status of a work, hold or travel day, which is paid. Any other position is the performer's
+// own time, even outside the schedule, and gives none.
+pub spec fn booked_as(booked: Booking, at: Int) -> Status? {
+  status = try booked.statuses.get(at)
+  if status is :work | :hold | :travel { status } else { none }
 }

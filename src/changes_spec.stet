@@ -1,14 +1,9 @@
 // What counts as a change to a performer's days. It's written from the rules, and calls none of the
 // code that finds the changes.
-import ./booking { Booking, Status }
+import ./booking { Booking }
+import ./booking_spec { booked_as }
 import ./changes { Call, SceneKey }
 import ./schedule { Schedule }
-
-// Any date that isn't a work, hold or travel day is the performer's own, and gives none.
-pub spec fn booked_as(plan: Schedule, booked: Booking, day: Int) -> Status? {
-  status = booked.statuses.get(day - plan.first_day) else return none
-  if status is :work | :hold | :travel { status } else { none }
-}
 
 pub spec fn company_place(plan: Schedule, day: Int) -> Text? {
   if plan.days.get(day - plan.first_day) is some(found) { found.place.key } else { none }
@@ -39,8 +34,9 @@ pub spec fn is_changed(
   after: Booking,
   day: Int,
 ) -> Bool {
-  if booked_as(old_plan, before, day) != booked_as(new_plan, after, day) { return true }
-  if booked_as(old_plan, before, day) != :work { return false }
+  was = booked_as(before, day - old_plan.first_day)
+  if was != booked_as(after, day - new_plan.first_day) { return true }
+  if was != :work { return false }
   company_place(old_plan, day) != company_place(new_plan, day) or any scene: SceneKey {
     pages_of(scenes_on(old_plan, before.performer.number, day), scene)
       != pages_of(scenes_on(new_plan, after.performer.number, day), scene)
