@@ -1,9 +1,8 @@
 // What each performer costs under one schedule.
+import ./bills_spec { can_be_priced, is_right }
 import ./booking { Booking }
 import ./expenses
-import ./expenses_spec { fares_until, has_prices, nights_until, per_diem_until, trips_until }
 import ./fees
-import ./fees_spec { fees_due }
 import ./money { Cents }
 import ./prices { Prices }
 import ./schedule { Schedule }
@@ -18,25 +17,6 @@ pub data Bill {
 }
 
 pub fn Bill.total(self) -> Cents { @fees + @per_diem + @fares }
-
-// The performer has a rate if they have a paid day, and each of their nights and trips has its
-// price.
-pub spec fn can_be_priced(plan: Schedule, booked: Booking, given: Prices) -> Bool {
-  (given.rates.has(booked.performer.number)
-      or booked.statuses.all(status => status is not :work | :hold | :travel))
-    and has_prices(plan, booked, given, booked.statuses.size)
-}
-
-pub spec fn is_right(bill: Bill, plan: Schedule, booked: Booking, given: Prices) -> Bool {
-  end = booked.statuses.size
-  rate = given.rates.get(booked.performer.number)
-  bill.paid_days == booked.statuses.count(status => status is :work | :hold | :travel)
-    and bill.fees == (if rate is some(found) { fees_due(booked.statuses, found, given) } else { 0 })
-    and bill.nights == nights_until(plan, booked, end)
-    and bill.per_diem == per_diem_until(plan, booked, given, end)
-    and bill.trips == trips_until(booked, end)
-    and bill.fares == fares_until(plan, booked, given, end)
-}
 
 // Returns a bill for each booking. Fails if a price is needed and isn't given.
 pub fn price_cast(plan: Schedule, bookings: [Booking], given: Prices) -> List<Bill> {

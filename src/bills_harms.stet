@@ -1,9 +1,9 @@
 // What must never happen to a performer's price: a change that they weren't told of, a change
 // from someone else's own gap, or a charge for someone who has no scenes.
-import ./bills { Bill, can_be_priced, is_right }
-import ./booking { Booking, Status, book, book_cast }
-import ./booking_harms { is_free }
-import ./booking_spec { booked_as, has_scene }
+import ./bills { Bill }
+import ./bills_spec { can_be_priced, is_right, is_untold }
+import ./booking { Booking, book, book_cast }
+import ./booking_spec { booked_as, has_scene, is_free }
 import ./changes_spec { is_changed, must_be_told }
 import ./expenses_harms { goes_home_or_to_work, leads_to, sleeps_at_work_or_home }
 import ./expenses_spec { fare_due, is_night_away, is_trip, night_place, per_diem_due, trip_end }
@@ -85,20 +85,6 @@ pub proof fn keeps_price_unless_told(
   if given.rates.get(before.performer.number) is some(rate) {
     fees_alike(before, after, rate, given, shift)
   }
-}
-
-// One performer is booked under both schedules, and needn't be told.
-spec fn is_untold(
-  old_plan: Schedule,
-  before: Booking,
-  new_plan: Schedule,
-  after: Booking,
-  policy: Policy,
-) -> Bool {
-  before.performer == after.performer
-    and before.statuses == book(old_plan, before.performer, policy)
-    and after.statuses == book(new_plan, after.performer, policy)
-    and not must_be_told(old_plan, before, new_plan, after)
 }
 
 // Giving one performer an own gap, changing it or taking it away leaves everyone else's days as

@@ -2,38 +2,12 @@
 // these claims show that what it returns, for any schedule, does no harm.
 import ./booking { Status, book }
 import ./booking_spec {
-  earns_release, follows_rules, has_scene, is_gap, is_home, is_long_enough, counts_toward_gap,
+  counts_toward_gap, earns_release, follows_rules, has_place, has_scene, is_free, is_full_break,
+  is_gap, is_home, is_long_enough, performer_place, travels_between,
 }
 import ./rules { Minimum, Performer, Policy }
 import ./schedule { Day, Schedule }
 import ./schedule_spec
-
-// A performer is at home on these days, which include those before and after the schedule.
-pub spec fn is_free(statuses: [Status], at: Int) -> Bool {
-  not 0 <= at < statuses.size or statuses[at] is :outside | :released
-}
-
-// They have to be in a given place on those days and on work days, but not while held or traveling.
-pub spec fn has_place(statuses: [Status], at: Int) -> Bool {
-  is_free(statuses, at) or statuses[at] == :work
-}
-
-pub spec fn performer_place(
-  statuses: [Status],
-  days: [Day],
-  performer: Performer,
-  at: Int,
-) -> Text {
-  if statuses.get(at) == :work and days.get(at) is some(day) {
-    day.place.key
-  } else {
-    performer.home.key
-  }
-}
-
-pub spec fn travels_between(statuses: [Status], from: Int, to: Int) -> Bool {
-  any at in 0..statuses.size { from < at < to and statuses[at] == :travel }
-}
 
 // Nobody has to be in two places, at work or at home, without a travel day in between.
 pub proof fn can_get_there(
@@ -60,23 +34,6 @@ pub proof fn can_get_there(
   } else {
     travels_in_gap(plan, performer, policy, statuses, from, next)
   }
-}
-
-// The performer is released for all of these days, and in the minimum's unit there are enough.
-spec fn is_full_break(
-  statuses: [Status],
-  days: [Day],
-  start: Int,
-  end: Int,
-  minimum: Minimum,
-) -> Bool {
-  if not (0 <= start <= end <= days.size and statuses.size == days.size) { return false }
-  length = match minimum.unit {
-    :calendar_days => end - start
-    :shoot_days => days[start..end].count(day => day.kind == :shoot)
-  }
-
-  length >= minimum.length and every at in start..end { statuses[at] == :released }
 }
 
 // Nobody is released for less than their own gap, or for less than the production's minimum. Each

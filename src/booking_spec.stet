@@ -108,3 +108,48 @@ pub spec fn booked_as(booked: Booking, at: Int) -> Status? {
   status = try booked.statuses.get(at)
   if status is :work | :hold | :travel { status } else { none }
 }
+
+// A performer is at home on these days, which include those before and after the schedule.
+pub spec fn is_free(statuses: [Status], at: Int) -> Bool {
+  not 0 <= at < statuses.size or statuses[at] is :outside | :released
+}
+
+// They have to be in a given place on those days and on work days, but not while held or traveling.
+pub spec fn has_place(statuses: [Status], at: Int) -> Bool {
+  is_free(statuses, at) or statuses[at] == :work
+}
+
+// The key of that place.
+pub spec fn performer_place(
+  statuses: [Status],
+  days: [Day],
+  performer: Performer,
+  at: Int,
+) -> Text {
+  if statuses.get(at) == :work and days.get(at) is some(day) {
+    day.place.key
+  } else {
+    performer.home.key
+  }
+}
+
+pub spec fn travels_between(statuses: [Status], from: Int, to: Int) -> Bool {
+  any at in 0..statuses.size { from < at < to and statuses[at] == :travel }
+}
+
+// The performer is released for all of these days, and in the minimum's unit there are enough.
+pub spec fn is_full_break(
+  statuses: [Status],
+  days: [Day],
+  start: Int,
+  end: Int,
+  minimum: Minimum,
+) -> Bool {
+  if not (0 <= start <= end <= days.size and statuses.size == days.size) { return false }
+  length = match minimum.unit {
+    :calendar_days => end - start
+    :shoot_days => days[start..end].count(day => day.kind == :shoot)
+  }
+
+  length >= minimum.length and every at in start..end { statuses[at] == :released }
+}

@@ -1,17 +1,11 @@
 // What must never happen to a performer in a reshuffle. These claims start from the two schedules
 // alone, and don't restate what counts as a change.
-import ./booking { Booking, Status, book }
+import ./booking { Booking, book }
 import ./booking_spec { counts_toward_gap, earns_release, follows_rules, has_scene, is_gap }
 import ./changes { Call, SceneKey }
-import ./changes_spec { is_changed, must_be_told, pages_of, scenes_on }
+import ./changes_spec { has_same_calendar, is_changed, must_be_told, pages_of, plays, scenes_on }
 import ./rules { Performer, Policy }
-import ./schedule { Day, Schedule }
-
-spec fn plays(plan: Schedule, performer: Performer, scene_number: Text, day: Int) -> Bool {
-  plan.days.get(day - plan.first_day) is some(found) and any scene in found.scenes {
-    scene.number == scene_number and scene.cast.has(performer.number)
-  }
-}
+import ./schedule { Schedule }
 
 // Nobody misses a scene that has moved to a date, or turns up for one that has moved from it.
 pub proof fn hears_of_a_moved_scene(
@@ -43,16 +37,6 @@ pub proof fn hears_of_a_moved_scene(
     spec scene = (moved.number, moved.part_of else moved.length)
     prove pages_of(was, scene) != pages_of(now, scene)
   }
-}
-
-// The two schedules have the same shoot days, days off and moves.
-spec fn has_same_calendar(old_plan: Schedule, new_plan: Schedule) -> Bool {
-  old_plan.first_day == new_plan.first_day
-    and old_plan.days.size == new_plan.days.size
-    and every at in 0..old_plan.days.size {
-      old_plan.days[at].kind == new_plan.days[at].kind
-        and old_plan.days[at].place.key == new_plan.days[at].place.key
-    }
 }
 
 // Nobody is troubled by a reshuffle of other people's scenes, or of the order within a day.

@@ -3,8 +3,10 @@
 import ./booking { Booking }
 import ./booking_spec { booked_as }
 import ./changes { Call, SceneKey }
+import ./rules { Performer }
 import ./schedule { Schedule }
 
+// The key of the place where the company is on this date.
 pub spec fn company_place(plan: Schedule, day: Int) -> Text? {
   if plan.days.get(day - plan.first_day) is some(found) { found.place.key } else { none }
 }
@@ -50,4 +52,21 @@ pub spec fn must_be_told(
   after: Booking,
 ) -> Bool {
   any day: Int { is_changed(old_plan, before, new_plan, after, day) }
+}
+
+// The performer is in this scene, or a part of it, on this date.
+pub spec fn plays(plan: Schedule, performer: Performer, scene_number: Text, day: Int) -> Bool {
+  plan.days.get(day - plan.first_day) is some(found) and any scene in found.scenes {
+    scene.number == scene_number and scene.cast.has(performer.number)
+  }
+}
+
+// The two schedules have the same shoot days, days off and moves.
+pub spec fn has_same_calendar(old_plan: Schedule, new_plan: Schedule) -> Bool {
+  old_plan.first_day == new_plan.first_day
+    and old_plan.days.size == new_plan.days.size
+    and every at in 0..old_plan.days.size {
+      old_plan.days[at].kind == new_plan.days[at].kind
+        and old_plan.days[at].place.key == new_plan.days[at].place.key
+    }
 }

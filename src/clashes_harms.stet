@@ -1,20 +1,11 @@
 // What must never happen on a date when a performer is unavailable. These claims look only at where
 // they work and when they travel, and don't restate where a day off is spent.
 import ./booking { Booking, book }
-import ./booking_harms { can_get_there, travels_between }
-import ./booking_spec { follows_rules, has_scene, is_gap, is_home, stay_on }
-import ./clashes { is_needed_but_absent }
+import ./booking_harms { can_get_there }
+import ./booking_spec { follows_rules, has_scene, is_gap, stay_on, travels_between }
+import ./clashes_spec { is_needed_but_absent, is_stranded }
 import ./rules { Policy }
 import ./schedule { Schedule }
-
-// The performer works away from home on the day `worked`, and has no travel day between it and
-// `at`.
-spec fn is_stranded(plan: Schedule, booked: Booking, at: Int, worked: Int) -> Bool {
-  plan.days.get(worked) is some(day)
-    and has_scene(day, booked.performer)
-    and not is_home(day, booked.performer)
-    and not travels_between(booked.statuses, min(at, worked), max(at, worked))
-}
 
 // Nobody is left on location on an unavailable date, with no day to get home or back, and no clash.
 pub proof fn is_never_stranded_unseen(

@@ -1,28 +1,12 @@
 // Follows a performer from home and back, and prices their trips and their nights away.
 import ./booking { Booking }
-import ./expenses_spec {
-  fares_until, has_prices, night_place, nights_until, per_diem_until, trip_end, trips_until,
-}
+import ./expenses_spec { adds_up, has_prices, night_place, trip_end }
 import ./places { Place }
 import ./prices { Prices }
 import ./schedule { Schedule }
 
 // `per_diem` and `fares` are in cents.
 pub data Expenses { nights: Int = 0, per_diem: Int = 0, trips: Int = 0, fares: Int = 0 }
-
-// Each night away and each trip before `end` is counted once, and charged once at its own price.
-pub spec fn adds_up(
-  spent: Expenses,
-  plan: Schedule,
-  booked: Booking,
-  given: Prices,
-  end: Int,
-) -> Bool {
-  spent.nights == nights_until(plan, booked, end)
-    and spent.per_diem == per_diem_until(plan, booked, given, end)
-    and spent.trips == trips_until(booked, end)
-    and spent.fares == fares_until(plan, booked, given, end)
-}
 
 // Fails if a fare or a per diem is needed and isn't given.
 pub fn total(plan: Schedule, booked: Booking, given: Prices) -> Expenses {

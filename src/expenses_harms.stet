@@ -1,18 +1,14 @@
 // What must never happen to a performer's trips and nights: a night that's charged in a place where
 // they can't be, or left out when they're on location, or a trip that goes nowhere.
 import ./booking { Booking, book }
-import ./booking_harms { can_get_there, has_place, is_free, performer_place, travels_between }
-import ./booking_spec { earns_release, follows_rules, has_scene, is_gap }
-import ./expenses_spec { is_trip, night_place, trip_end }
-import ./rules { Performer, Policy }
-import ./schedule { Day, Schedule }
-
-// The performer works on this day, and is then released, or never works again.
-spec fn is_drop_or_finish(days: [Day], at: Int, performer: Performer, policy: Policy) -> Bool {
-  if not (days.get(at) is some(day) and has_scene(day, performer)) { return false }
-  wait = days[at + 1..].find_where(later => has_scene(later, performer)) else return true
-  earns_release(days, at, at + 1 + wait, performer, policy)
+import ./booking_harms { can_get_there }
+import ./booking_spec {
+  earns_release, follows_rules, has_place, has_scene, is_free, is_gap, performer_place,
+  travels_between,
 }
+import ./expenses_spec { is_drop_or_finish, is_trip, night_place, trip_end }
+import ./rules { Policy }
+import ./schedule { Schedule }
 
 // The trip after a drop or a finish goes home. Any other goes straight to the next work day's
 // place.

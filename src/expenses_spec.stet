@@ -1,11 +1,20 @@
 // The terms that the claims about trips and nights use. They call none of the code that finds or
 // prices them. A place is given by its key, and a day by its position, which may be any number.
 import ./booking { Booking }
-import ./booking_harms { is_free }
+import ./booking_spec { earns_release, has_scene, is_free }
+import ./expenses { Expenses }
 import ./prices { Prices }
-import ./schedule { Schedule }
+import ./rules { Performer, Policy }
+import ./schedule { Day, Schedule }
 
 pub spec fn is_trip(booked: Booking, at: Int) -> Bool { booked.statuses.get(at) == :travel }
+
+// The performer works on this day, and is then released, or never works again.
+pub spec fn is_drop_or_finish(days: [Day], at: Int, performer: Performer, policy: Policy) -> Bool {
+  if not (days.get(at) is some(day) and has_scene(day, performer)) { return false }
+  wait = days[at + 1..].find_where(later => has_scene(later, performer)) else return true
+  earns_release(days, at, at + 1 + wait, performer, policy)
+}
 
 // Where a trip on this day ends. expenses_harms proves that it's home just after a drop or a
 // finish, and that any other trip has a work day to go to.
@@ -66,4 +75,18 @@ pub spec fn trips_until(booked: Booking, end: Int) -> Int {
 
 pub spec fn fares_until(plan: Schedule, booked: Booking, given: Prices, end: Int) -> Int {
   range_list(0, end).sum(at => fare_due(plan, booked, given, at) else 0)
+}
+
+// Each night away and each trip before `end` is counted once, and charged once at its own price.
+pub spec fn adds_up(
+  spent: Expenses,
+  plan: Schedule,
+  booked: Booking,
+  given: Prices,
+  end: Int,
+) -> Bool {
+  spent.nights == nights_until(plan, booked, end)
+    and spent.per_diem == per_diem_until(plan, booked, given, end)
+    and spent.trips == trips_until(booked, end)
+    and spent.fares == fares_until(plan, booked, given, end)
 }

@@ -3,7 +3,9 @@
 // chosen.
 import ./booking { Status }
 import ./fees
-import ./fees_spec { cost_with, is_covered, least_until, left_over, singles_due }
+import ./fees_spec {
+  are_apart, best_weeks, cost_with, is_covered, least_until, left_over, singles_due,
+}
 import ./prices { Prices, Rate }
 
 // No weeks, on any dates and in any number, give lower fees.
@@ -42,24 +44,7 @@ pub proof fn work_earns_the_day_rate(statuses: [Status], rate: Rate, given: Pric
   }
 }
 
-spec fn are_apart(weeks: [Int]) -> Bool {
-  every at in 1..weeks.size { weeks[at - 1] + 7 <= weeks[at] }
-}
-
 // The rest are steps in those proofs.
-
-spec fn best_weeks(singles: [Int], weekly: Int, end: Int) -> [Int] {
-  claim every start in result { start + 7 <= end }
-  claim are_apart(result)
-  decreases max(end, 0)
-
-  if end <= 0 { return [] }
-  if least_until(singles, weekly, end) == least_until(singles, weekly, end - 7) + weekly {
-    best_weeks(singles, weekly, end - 7) + [end - 7]
-  } else {
-    best_weeks(singles, weekly, end - 1)
-  }
-}
 
 proof fn is_reached(singles: [Int], weekly: Int, end: Int) {
   claim least_until(singles, weekly, end)

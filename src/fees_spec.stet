@@ -55,3 +55,22 @@ pub spec fn fees_due(statuses: [Status], rate: Rate, given: Prices) -> Int {
   weekly = rate.weekly else return singles.sum()
   least_until(singles, weekly, singles.size)
 }
+
+// The weeks are in order, and no two overlap.
+pub spec fn are_apart(weeks: [Int]) -> Bool {
+  every at in 1..weeks.size { weeks[at - 1] + 7 <= weeks[at] }
+}
+
+// One choice of weeks that costs `least_until`, as fees_harms proves.
+pub spec fn best_weeks(singles: [Int], weekly: Int, end: Int) -> [Int] {
+  claim every start in result { start + 7 <= end }
+  claim are_apart(result)
+  decreases max(end, 0)
+
+  if end <= 0 { return [] }
+  if least_until(singles, weekly, end) == least_until(singles, weekly, end - 7) + weekly {
+    best_weeks(singles, weekly, end - 7) + [end - 7]
+  } else {
+    best_weeks(singles, weekly, end - 1)
+  }
+}

@@ -4,6 +4,7 @@ import ./booking
 import ./changes
 import ./chart
 import ./clashes
+import ./clashes_spec
 import ./cost_table
 import ./rules { Rules }
 import ./schedule { Schedule }
@@ -26,7 +27,7 @@ pub fn of_schedule(subject: Subject, plan: Schedule, production: Rules) -> Repor
 
     result.text.starts_with(opening)
       and result.text.ends_with(clashes.report("Clashes", plan, booked))
-      and result.has_clashes == clashes.has_any(plan, booked)
+      and result.has_clashes == clashes_spec.has_any(plan, booked)
   }
 
   bookings = booking.book_cast(plan, production)
@@ -63,7 +64,7 @@ pub fn of_reshuffle(
     result.text.starts_with(opening)
       and result.text.contains(clashes.report("Clashes before", plan, booked))
       and result.text.ends_with(clashes.report("Clashes now", revised, rebooked))
-      and result.has_clashes == clashes.has_any(revised, rebooked)
+      and result.has_clashes == clashes_spec.has_any(revised, rebooked)
   }
 
   bookings = booking.book_cast(plan, production)
