@@ -5,6 +5,7 @@ import ./booking_spec {
 import ./rules { Minimum, Performer, Policy, Rules }
 import ./schedule { Day, Schedule }
 import ./schedule_spec
+import ./schedule_steps
 
 pub type Status =
   | outside  // Before the performer starts, or after they finish.
@@ -149,7 +150,7 @@ fn plan_gap(days: [Day], previous: Size, next: Size, performer: Performer, polic
 
   // A held performer stays put until the company makes the move that takes it to their next scene.
   if days[previous].place.key == days[next].place.key { return :held(none) }
-  proof schedule_spec.has_move_between(days, previous, next)
+  proof schedule_steps.has_move_between(days, previous, next)
   last_move = days[previous + 1..next].find_last_where(day => day.kind == :move)
     else panic("only a move changes the company's place")
   :held(previous + 1 + last_move)

@@ -2,8 +2,9 @@
 // they work and when they travel, and don't restate where a day off is spent.
 import ./booking { Booking, book }
 import ./booking_harms { can_get_there }
-import ./booking_spec { follows_rules, has_scene, is_gap, stay_on, travels_between }
+import ./booking_spec { stay_on, travels_between }
 import ./clashes_spec { is_needed_but_absent, is_stranded }
+import ./clashes_steps { day_off_has_a_stay }
 import ./rules { Policy }
 import ./schedule { Schedule }
 
@@ -49,21 +50,4 @@ pub proof fn is_no_false_alarm(plan: Schedule, booked: Booking, policy: Policy, 
     or any worked: Int { is_stranded(plan, booked, at, worked) }
 
   if booked.statuses[at] == :rest { day_off_has_a_stay(plan, booked, policy, at) }
-}
-
-// Each day off has a work day to take its place from, with no travel between them.
-proof fn day_off_has_a_stay(plan: Schedule, booked: Booking, policy: Policy, at: Int) {
-  require booked.statuses == book(plan, booked.performer, policy)
-  require booked.statuses.get(at) == :rest
-  claim stay_on(booked.statuses, at) is some(stay)
-    and booked.statuses.get(stay) == :work
-    and not travels_between(booked.statuses, min(at, stay), max(at, stay))
-
-  spec earlier = plan.days[..at].find_last_where(day => has_scene(day, booked.performer))
-  spec later = plan.days[at..].find_where(day => has_scene(day, booked.performer))
-  if earlier is some(previous) and later is some(offset) {
-    prove is_gap(plan.days, previous, at + offset, booked.performer)
-    prove follows_rules(booked.statuses, plan.days, previous, at + offset, booked.performer, policy)
-    prove booked.statuses[..at].find_last_where(status => status == :work) == previous
-  }
 }

@@ -7,6 +7,7 @@ import ./schedule_spec {
   all_scenes, has_spare_ends, one_of_each, only_moves_change_place, only_shoot_days_have_scenes,
   parts_add_up, repeats_only_in_parts, total_length,
 }
+import ./schedule_steps
 
 // A scene, or the part of one that's shot on one day. `length` and `cast` are just that part's.
 pub data Scene {
@@ -65,7 +66,7 @@ pub fn Day.length(self) -> Int {
 pub fn Schedule.length(self) -> Int {
   claim result == total_length(all_scenes(@days))
 
-  proof schedule_spec.adds_up_by_day(@days, 0)
+  proof schedule_steps.adds_up_by_day(@days, 0)
   @days.sum(day => day.length())
 }
 
@@ -73,7 +74,7 @@ pub fn Schedule.length(self) -> Int {
 pub fn Schedule.length_for(self, cast_number: Int) -> Int {
   claim result == total_length(all_scenes(@days).filter(scene => scene.cast.has(cast_number)))
 
-  proof schedule_spec.adds_up_by_day(@days, cast_number)
+  proof schedule_steps.adds_up_by_day(@days, cast_number)
   @days.sum(day => day.scenes.sum(scene => if scene.cast.has(cast_number) {
     scene.length
   } else {

@@ -16,13 +16,6 @@ pub spec fn only_moves_change_place(days: [Day]) -> Bool {
   }
 }
 
-// The company can't be in another place unless there was a move in between.
-pub proof fn has_move_between(days: [Day], from: Int, to: Int) {
-  require only_moves_change_place(days), 0 <= from <= to < days.size
-  claim days[from].place.key == days[to].place.key
-    or any at in from + 1..to + 1 { days[at].kind == :move }
-}
-
 pub spec fn all_scenes(days: [Day]) -> [Scene] { days.flat_map(day => day.scenes) }
 
 pub spec fn total_length(scenes: [Scene]) -> Int { scenes.sum(scene => scene.length) }
@@ -58,20 +51,4 @@ pub spec fn one_of_each(scenes: [Scene]) -> [Scene] {
   last = scenes.last() else return []
   earlier = one_of_each(scenes[..scenes.size - 1])
   if earlier.any(scene => scene.number == last.number) { earlier } else { earlier + [last] }
-}
-
-// Pages can be added up day by day, for everyone or for one performer.
-pub proof fn adds_up_by_day(days: [Day], cast_number: Int) {
-  claim total_length(all_scenes(days)) == days.sum(day => total_length(day.scenes))
-  claim total_length(all_scenes(days).filter(scene => scene.cast.has(cast_number)))
-    == days.sum(day => day.scenes.sum(scene => if scene.cast.has(cast_number) {
-      scene.length
-    } else {
-      0
-    }))
-
-  last = days.last() else return
-  spec earlier = days[..days.size - 1]
-  adds_up_by_day(earlier, cast_number)
-  prove all_scenes(days) == all_scenes(earlier) + last.scenes
 }
