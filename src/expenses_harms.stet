@@ -7,6 +7,7 @@ import ./booking_spec {
   travels_between,
 }
 import ./expenses_spec { is_drop_or_finish, is_trip, night_place, trip_end }
+import ./expenses_steps { last_trip, needs_a_trip_to_move }
 import ./rules { Policy }
 import ./schedule { Schedule }
 
@@ -75,8 +76,6 @@ pub proof fn goes_somewhere(plan: Schedule, booked: Booking, policy: Policy, at:
   }
 }
 
-// The rest are steps in those proofs.
-
 // A trip ends where the performer has to be on any day that comes before their next trip.
 pub proof fn leads_to(plan: Schedule, booked: Booking, policy: Policy, trip: Int, at: Int) {
   require booked.statuses == book(plan, booked.performer, policy), is_trip(booked, trip)
@@ -92,21 +91,4 @@ pub proof fn leads_to(plan: Schedule, booked: Booking, policy: Policy, trip: Int
   }
 
   can_get_there(plan, booked.performer, policy, booked.statuses, trip + 1 + wait, at)
-}
-
-// Returns -1 if there has been no trip by this day.
-spec fn last_trip(booked: Booking, at: Int) -> Int {
-  claim result == -1 or result <= at and is_trip(booked, result)
-  claim every since in result + 1..at + 1 { not is_trip(booked, since) }
-  decreases max(at + 1, 0)
-
-  if at < 0 { -1 } else if is_trip(booked, at) { at } else { last_trip(booked, at - 1) }
-}
-
-proof fn needs_a_trip_to_move(plan: Schedule, booked: Booking, from: Int, to: Int) {
-  require from <= to, every at in from + 1..to + 1 { not is_trip(booked, at) }
-  claim night_place(plan, booked, to) == night_place(plan, booked, from)
-  decreases to - from
-
-  if from < to { needs_a_trip_to_move(plan, booked, from, to - 1) }
 }
