@@ -1,24 +1,13 @@
 import server/scenarios { CommandResult }
 import ./main { run_dood }
 import ./rules_file
-import ./samples { chart_key }
+import ./samples { chart_key, schedule_like }
 import ./schedule_file
 
-// Returns one performer's codes, with a dot for a blank. In `pattern`, w is a day with one of their
-// scenes, d is a shoot day without one, o is a day off, and any other word is a move to there.
+// Returns Ann's codes, with a dot for a blank. `pattern` is as for `schedule_like`.
 fn codes(pattern: Str, settings: Str, home: Str = "London") -> Text {
   production = rules_file.parse("base | London\ncast | 1 | Ann | {home}\n{settings}")
-  var text = "off | 2027-02-28\n"
-  for at, letter in pattern.words().list() {
-    match letter {
-      "w" => text.add("day\nscene | {at} | 1 | 1\n")
-      "d" => text.add("day\nscene | {at} | 1\n")
-      "o" => text.add("off\n")
-      else => text.add("move | | {letter}\n")
-    }
-  }
-
-  plan = schedule_file.parse(text, production)
+  plan = schedule_file.parse(schedule_like(pattern), production)
   statuses = book(plan, production.cast[1], production.policy)
   all = List.filled_by(statuses.size, at => code(statuses, at))
   all.map(letters => if letters.is_empty() { "." } else { letters[..] }).join(" ").trim_chars(edges)

@@ -2,6 +2,7 @@ import server/scenarios { CommandResult }
 import ./lines { Mistake }
 import ./main { run_cost }
 import ./rules_file
+import ./samples { rules_for, schedule_like }
 import ./schedule_file
 
 // Each price has a digit to itself, so that a total shows how often each was charged.
@@ -14,23 +15,11 @@ const all_prices = """
   fare | Rome | Oslo | 1
   """
 
-// In `pattern`, w is a day with one of Ann's scenes, d is a shoot day without one, o is a day off,
-// and any other word is a move to there. Three free days release her.
+// Returns Ann's expenses. `pattern` is as for `schedule_like`, and three free shoot days release
+// her.
 fn spent(pattern: Str, home: Str = "London", given: Str = all_prices) -> Expenses {
-  production = rules_file.parse(
-    "base | London\nminimum gap | 3 | shoot days\ncast | 1 | Ann | {home}\n{given}"
-  )
-  var text = "off | 2027-02-28\n"
-  for at, word in pattern.words().list() {
-    text.add(match word {
-      "w" => "day\nscene | {at} | 1 | 1\n"
-      "d" => "day\n"
-      "o" => "off\n"
-      else => "move | | {word}\n"
-    })
-  }
-
-  plan = schedule_file.parse(text, production)
+  production = rules_file.parse(rules_for(["1 | Ann | {home}"], gap: "3 | shoot days") + given)
+  plan = schedule_file.parse(schedule_like(pattern), production)
   total(plan, booking.book_cast(plan, production)[0], production.prices)
 }
 

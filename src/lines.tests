@@ -1,7 +1,13 @@
 import server/scenarios { CommandResult }
 import ./main { check_refused, run_dood }
-import ./pasted
+import ./pasted { breaks, spaces }
 import ./samples { chart_key, rules_for, sample_rules, sample_schedule }
+
+// Returns what's wrong with a text that `read` is given, after its line number.
+pub fn refusal<T: Owned>(read: fn(Str) -> T fails Mistake, text: Str) -> Text {
+  _ = read(text) catch mistake { return "{mistake.line else 0}: {mistake.message}" }
+  "accepted"
+}
 
 test "comments, blank lines and the spaces around fields are left out" {
   expect split("\u{feff}# Cast\r\n\r\n Cast | 1 |\u{a0}Ann \r\n# Days\rday") == [
@@ -9,23 +15,6 @@ test "comments, blank lines and the spaces around fields are left out" {
     Line { number: 5, keyword: "day", fields: [] },
   ]
 }
-
-// All of Unicode's white space, which either stays on the line or starts a new one.
-fn white_space(stays_on_line: Bool) -> List<Char> {
-  var found = List<Char>()
-  for code in 0..=0x10ffff {
-    char = Char.of(u32(code)) else continue
-    if not char.is_space() { continue }
-    if (char == '\t' or unicode.category(char) == :space_separator) == stays_on_line {
-      found.push(char)
-    }
-  }
-
-  found
-}
-
-const spaces = white_space(true)
-const breaks = white_space(false)
 
 test "whatever breaks a line, what follows is never read as part of that line" {
   first = each("# A note", "day", "cast | 1 | Ann", "scene | 1 | 1 | 1 | INT. HALL")

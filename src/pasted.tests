@@ -12,6 +12,14 @@ pub fn chars_where(is_wanted: fn(Char) -> Bool) -> List<Char> {
 
 pub const marks = chars_where(char => unicode.is_default_ignorable(char))
 
+fn stays_on_line(space: Char) -> Bool {
+  space == '\t' or unicode.category(space) == :space_separator
+}
+
+// Between them, these two have all of Unicode's white space.
+pub const spaces = chars_where(char => char.is_space() and stays_on_line(char))
+pub const breaks = chars_where(char => char.is_space() and not stays_on_line(char))
+
 const hyphens: List<Text> = ["-", "\u{2010}", "\u{2011}"]
 
 // Returns ways to write a date that all look like `typed`: with each pair of hyphens, with a mark

@@ -1,18 +1,12 @@
 // The prices come first, so that their line numbers start at 1.
 import server/scenarios { CommandResult }
-import ./lines { Line }
+import ./lines { Line, refusal }
 import ./main { check_refused, run_dood }
 import ./rules_file
 import ./samples { chart_key, rules_for, sample_rules, sample_schedule }
 
 fn read(text: Str) -> Prices {
   rules_file.parse("{text}\n" + rules_for(["1 | Ann", "2 | Bo"])).prices
-}
-
-// Returns what's wrong with the prices, after its line number.
-fn refusal(text: Str) -> Text {
-  _ = read(text) catch mistake { return "{mistake.line else 0}: {mistake.message}" }
-  "accepted"
 }
 
 test "a rate has a day rate, and may have a weekly one" {
@@ -26,7 +20,7 @@ test "a weekly rate is refused exactly when it's less than the day rate" {
   (daily, weekly) = (each(amounts), each(amounts))
   text = "rate | 1 | {money.show(daily)} | {money.show(weekly)}"
   if weekly < daily {
-    expect refusal(text)
+    expect refusal(read, text)
       == "1: the weekly rate is less than the day rate: it may be left out if there's none"
   } else {
     expect read(text).rates[1] == Rate { daily, weekly }
@@ -49,7 +43,7 @@ test "hold and travel pay are whole percentages, and each defaults to 100" {
   expect (traveled.hold_pay, traveled.travel_pay) == (100, percent)
 
   keyword = each("hold pay", "travel pay")
-  expect refusal("{keyword} | {each("101", "-1", "50%", "50.00", "half", "9".repeat(30))}")
+  expect refusal(read, "{keyword} | {each("101", "-1", "50%", "50.00", "half", "9".repeat(30))}")
     == "1: {keyword} has to be a whole number, from 0 to 100"
 }
 
@@ -62,13 +56,14 @@ test "places are compared as elsewhere, and a fare is for either direction" {
 }
 
 test "a price that's given twice is refused, even if the two agree" {
-  expect refusal("rate | 1 | 5\nrate | 01 | 5") == "2: the rate for cast number 1 is given twice"
+  expect refusal(read, "rate | 1 | 5\nrate | 01 | 5")
+    == "2: the rate for cast number 1 is given twice"
   keyword = each("hold pay", "travel pay")
-  expect refusal("{keyword} | 5\n{keyword} | 5") == "2: \"{keyword}\" is given twice"
-  expect refusal("per diem | Rome | 5\nper diem | ROME | 5")
+  expect refusal(read, "{keyword} | 5\n{keyword} | 5") == "2: \"{keyword}\" is given twice"
+  expect refusal(read, "per diem | Rome | 5\nper diem | ROME | 5")
     == "2: the per diem for ROME is given twice"
   (from, to) = each(("ROME", "Oslo"), ("Oslo", "ROME"))
-  expect refusal("fare | Rome | Oslo | 5\nfare | {from} | {to} | 5")
+  expect refusal(read, "fare | Rome | Oslo | 5\nfare | {from} | {to} | 5")
     == "2: the fare between {from} and {to} is given twice"
 }
 
@@ -77,24 +72,24 @@ test "fares that share a place, or the letters of two, are different fares" {
 }
 
 test "an unlisted cast number, and a fare from a place to itself, are refused" {
-  expect refusal("rate | 3 | 5") == "1: cast number 3 isn't in the cast list"
-  expect refusal("fare | Rome | ROME | 0") == "1: this fare is from Rome to itself"
+  expect refusal(read, "rate | 3 | 5") == "1: cast number 3 isn't in the cast list"
+  expect refusal(read, "fare | Rome | ROME | 0") == "1: this fare is from Rome to itself"
 }
 
 test "a line with a field too few or too many is refused" {
-  expect refusal(each("rate | 1", "rate | 1 | | 5", "rate | 1 | 5 | 5 | 5"))
+  expect refusal(read, each("rate | 1", "rate | 1 | | 5", "rate | 1 | 5 | 5 | 5"))
     == `1: expected "rate | CAST NUMBER | DAY RATE | WEEKLY RATE"`
-  expect refusal(each("hold pay", "hold pay |", "hold pay | 5 | 5"))
+  expect refusal(read, each("hold pay", "hold pay |", "hold pay | 5 | 5"))
     == `1: expected "hold pay | PERCENTAGE"`
-  expect refusal(each("per diem | Rome", "per diem | | 5", "per diem | Rome | 5 | 5"))
+  expect refusal(read, each("per diem | Rome", "per diem | | 5", "per diem | Rome | 5 | 5"))
     == `1: expected "per diem | PLACE | AMOUNT"`
-  expect refusal(each("fare | Rome | 5", "fare | Rome | | 5", "fare | Rome | Oslo | 5 | 5"))
+  expect refusal(read, each("fare | Rome | 5", "fare | Rome | | 5", "fare | Rome | Oslo | 5 | 5"))
     == `1: expected "fare | PLACE | PLACE | AMOUNT"`
 }
 
 test "a malformed amount is refused wherever it stands" {
   start = each("rate | 1", "rate | 1 | 5", "per diem | Rome", "fare | Rome | Oslo")
-  expect refusal("{start} | 65.5")
+  expect refusal(read, "{start} | 65.5")
     == `1: "65.5" isn't an amount such as 450 or 65.50, up to 9999999.99`
 }
 

@@ -1,6 +1,7 @@
 import time
 import unicode
 import server/scenarios { CommandResult }
+import ./lines { refusal }
 import ./main { check_refused, run_dood }
 import ./model
 import ./pasted
@@ -8,14 +9,8 @@ import ./samples { chart_key, rules_for }
 
 const required = "minimum gap | 3 | shoot days\nbase | London\n"
 
-// Returns what's wrong with these rules and a base, after its line number.
-fn refusal(text: Str) -> Text {
-  _ = parse("{text}\nbase | London") catch mistake {
-    return "{mistake.line else 0}: {mistake.message}"
-  }
-
-  "accepted"
-}
+// The base comes last, so that the text's line numbers start at 1.
+fn with_base(text: Str) -> Rules { parse("{text}\nbase | London") }
 
 test "the policy is read, and days off are unpaid unless it says so" {
   expect parse(required).policy == Policy { minimum_gap: Minimum { length: 3, unit: :shoot_days } }
@@ -39,24 +34,26 @@ test "a performer lives at the base, unless they're given a home" {
 }
 
 test "the minimum gap has to be given once, in full" {
-  expect refusal("") == `0: there's no "minimum gap" line`
-  expect refusal("minimum gap | 3 | shoot days\nminimum gap | 4 | shoot days")
+  expect refusal(with_base, "") == `0: there's no "minimum gap" line`
+  expect refusal(with_base, "minimum gap | 3 | shoot days\nminimum gap | 4 | shoot days")
     .ends_with(`"minimum gap" is given twice`)
-  expect refusal("minimum gap | 3")
+  expect refusal(with_base, "minimum gap | 3")
     == `1: expected "minimum gap | NUMBER | calendar days or shoot days"`
-  expect refusal("minimum gap | {each("0", "-1", "x", "99999999999999999999")} | shoot days")
-    == "1: the minimum gap has to be a whole number, of at least 1"
-  expect refusal("minimum gap | 3 | weeks")
+  expect refusal(
+    with_base,
+    "minimum gap | {each("0", "-1", "x", "99999999999999999999")} | shoot days",
+  ) == "1: the minimum gap has to be a whole number, of at least 1"
+  expect refusal(with_base, "minimum gap | 3 | weeks")
     == `1: the gap has to be in "calendar days" or "shoot days"`
 }
 
 test "a mistake is refused with its line" {
-  expect refusal("days off | yes\nminimum gap | 3 | shoot days")
+  expect refusal(with_base, "days off | yes\nminimum gap | 3 | shoot days")
     == `1: days off have to be "paid" or "unpaid"`
-  expect refusal("cast | 1 | Ann\ncast | 01 | Bo") == "2: cast number 1 is listed twice"
-  expect refusal("cast | one | Ann") == `1: "one" isn't a cast number`
-  expect refusal("cast | 1 |").starts_with(`1: expected "cast | NUMBER | NAME`)
-  expect refusal("keep | 1") == "1: cast number 1 isn't in the cast list"
+  expect refusal(with_base, "cast | 1 | Ann\ncast | 01 | Bo") == "2: cast number 1 is listed twice"
+  expect refusal(with_base, "cast | one | Ann") == `1: "one" isn't a cast number`
+  expect refusal(with_base, "cast | 1 |").starts_with(`1: expected "cast | NUMBER | NAME`)
+  expect refusal(with_base, "keep | 1") == "1: cast number 1 isn't in the cast list"
 }
 
 // These are in the order in which they're looked for. Those in one group are found in one pass, so
@@ -116,16 +113,17 @@ test "of several mistakes, only one is reported" with scenarios {
 }
 
 test "a line of an unknown kind is refused with a list of the kinds" {
-  expect refusal("kepe | 1")
+  expect refusal(with_base, "kepe | 1")
     == "1: expected a line that starts with base, minimum gap, days off, cast, keep, own gap, "
       + "unavailable, rate, hold pay, travel pay, per diem or fare"
 }
 
 test "unavailable dates have to be real, in order, and for someone in the cast" {
   ann = "cast | 1 | Ann\nunavailable | "
-  expect refusal(ann + "1 | 2027-03-02..2027-03-01") == "2: these dates end before they start"
-  expect refusal(ann + "1 | 2027-03-02..") == `2: "" isn't a date such as 2027-03-01`
-  expect refusal(ann + "2 | 2027-03-02") == "2: cast number 2 isn't in the cast list"
+  expect refusal(with_base, ann + "1 | 2027-03-02..2027-03-01")
+    == "2: these dates end before they start"
+  expect refusal(with_base, ann + "1 | 2027-03-02..") == `2: "" isn't a date such as 2027-03-01`
+  expect refusal(with_base, ann + "2 | 2027-03-02") == "2: cast number 2 isn't in the cast list"
 }
 
 test "an own gap is one performer's alone, wherever its line is, and they may be kept too" {
@@ -151,22 +149,23 @@ const own_gap = "cast | 1 | Ann\nown gap | "
 test "an own gap needs its three fields, and no more" {
   fields = each("1", "1 | 5", "1 | 5 |", "1 | | shoot days", "| 5 | shoot days")
   form = `2: expected "own gap | CAST NUMBER | NUMBER | calendar days or shoot days"`
-  expect refusal(own_gap + fields) == form
-  expect refusal(own_gap + "1 | 5 | shoot days | {each("", "agreed")}") == form
+  expect refusal(with_base, own_gap + fields) == form
+  expect refusal(with_base, own_gap + "1 | 5 | shoot days | {each("", "agreed")}") == form
 }
 
 test "an own gap needs a listed performer, a whole number of days and a unit" {
-  expect refusal(own_gap + "2 | 5 | shoot days") == "2: cast number 2 isn't in the cast list"
+  expect refusal(with_base, own_gap + "2 | 5 | shoot days")
+    == "2: cast number 2 isn't in the cast list"
   length = each("0", "-1", "+1", "1.5", "ten", "99999999999999999999")
-  expect refusal(own_gap + "1 | {length} | shoot days")
+  expect refusal(with_base, own_gap + "1 | {length} | shoot days")
     == "2: the own gap has to be a whole number, of at least 1"
-  expect refusal(own_gap + "1 | 5 | {each("days", "weeks", "shoot day")}")
+  expect refusal(with_base, own_gap + "1 | 5 | {each("days", "weeks", "shoot day")}")
     == `2: the gap has to be in "calendar days" or "shoot days"`
 }
 
 test "a second own gap is refused on the later line, even if it's the same" {
   again = each("1 | 5 | shoot days", "01 | 9 | calendar days")
-  expect refusal(own_gap + "1 | 5 | shoot days\nkeep | 1\nOwn Gap | {again}")
+  expect refusal(with_base, own_gap + "1 | 5 | shoot days\nkeep | 1\nOwn Gap | {again}")
     == "4: the own gap for cast number 1 is given twice"
 }
 

@@ -65,3 +65,20 @@ pub const lisbon_schedule = """
   day
   scene | 6 | 1 | 1, 3
   """
+
+// Returns a schedule with a day for each word of `pattern`, after a day off that carries the date.
+// w is a day on which cast number 1 works, d is a shoot day without them, o is a day off, and any
+// other word is a move to there.
+pub fn schedule_like(pattern: Str) -> Text {
+  var text = "off | 2027-02-28\n"
+  for at, word in pattern.words().list() {
+    text.add(match word {
+      "w" => "day\nscene | {at} | 1 | 1\n"
+      "d" => "day\nscene | {at} | 1\n"
+      "o" => "off\n"
+      else => "move | | {word}\n"
+    })
+  }
+
+  text
+}
