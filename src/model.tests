@@ -260,8 +260,14 @@ pub fn Shoot.wording(self, terms: Terms, who: Int, day: Int) -> Text {
 pub type Cents = Int where 0 <= it <= 999_999_999
 pub type Percent = Int where 0 <= it <= 100
 
-// Each performer has a rate. Each town has a per diem, and a fare for the trip between the other
-// two. A weekly rate that's less than its day rate is refused.
+table Route   | one: Town | other: Town {
+  rome_oslo   | :rome     | :oslo
+  london_oslo | :london   | :oslo
+  london_rome | :london   | :rome
+}
+
+// There's a rate for each performer, a per diem for each Town and a fare for each Route, in their
+// order. A weekly rate that's less than its day rate is refused.
 pub data Tariff {
   daily: [Cents; 2],
   weekly: [Cents?; 2],
@@ -284,12 +290,21 @@ pub fn Tariff.file(self) -> Text {
   }
 
   for at, town in Town.all {
-    others = Town.all.filter(other => other != town).map(other => other.name.upper_ascii())
     text.add("per diem | {town.name} | {show_cents(@per_diems[at])}\n")
-    text.add("fare | {others.join(" | ")} | {show_cents(@fares[at])}\n")
+  }
+
+  for at, route in Route.all {
+    ends = "{route.one.name} | {route.other.name}".upper_ascii()
+    text.add("fare | {ends} | {show_cents(@fares[at])}\n")
   }
 
   text
+}
+
+fn Tariff.fare(self, from: Town, to: Town) -> Int {
+  at = Route.all.find_where(route => [(from, to), (to, from)].has((route.one, route.other)))
+    else panic("a trip is between two towns")
+  @fares[at]
 }
 
 // Tries both ways of paying for the first of these days, and then for whatever that leaves.
@@ -307,22 +322,41 @@ fn Tariff.fees(self, who: Int, paid: [(Int, Text)]) -> Int {
   min(singly, weekly + @fees(who, paid.filter(((day, _)) => day > first + 6)))
 }
 
-// Returns the figures in a performer's row: paid days, fees, nights, per diem, trips, fares and
-// total.
-pub fn Shoot.bill(self, terms: Terms, tariff: Tariff, who: Int) -> List<Int> {
+// The figures in one row of the table of prices. Money is in cents.
+pub data Bill { paid_days: Int, fees: Int, nights: Int, per_diem: Int, trips: Int, fares: Int }
+
+pub fn Bill.total(self) -> Int { @fees + @per_diem + @fares }
+
+pub fn Bill.plus(self, other: Bill) -> Bill {
+  Bill {
+    paid_days: @paid_days + other.paid_days,
+    fees: @fees + other.fees,
+    nights: @nights + other.nights,
+    per_diem: @per_diem + other.per_diem,
+    trips: @trips + other.trips,
+    fares: @fares + other.fares,
+  }
+}
+
+pub fn Shoot.bill(self, terms: Terms, tariff: Tariff, who: Int) -> Bill {
   var paid = List<(Int, Text)>(), nights = List<Int>(), trips = List<Int>()
   var morning = terms.actor(who).home
   for day in 0..@end() {
     if @booking(terms, who, day) is some(what) { paid.push((day, what)) }
     evening = @whereabouts(terms, who, day + 1)
     if evening != terms.actor(who).home { nights.push(tariff.per_diems[Int(evening)]) }
-    if evening != morning { trips.push(tariff.fares[3 - Int(morning) - Int(evening)]) }
+    if evening != morning { trips.push(tariff.fare(morning, evening)) }
     morning = evening
   }
 
-  fees = tariff.fees(who, paid)
-  total = fees + nights.sum() + trips.sum()
-  [paid.size, fees, nights.size, nights.sum(), trips.size, trips.sum(), total]
+  Bill {
+    paid_days: paid.size,
+    fees: tariff.fees(who, paid),
+    nights: nights.size,
+    per_diem: nights.sum(),
+    trips: trips.size,
+    fares: trips.sum(),
+  }
 }
 
 // A week costs from one to seven days' pay, so that it's sometimes worth it and sometimes not.
@@ -342,9 +376,9 @@ pub fn random_tariff(edit rng: random.Rng) -> Tariff {
     if rng.below(4) > 0 { tariff.weekly[who] = daily + rng.below(6 * daily + 1) }
   }
 
-  for town in 0..3 {
-    tariff.per_diems[town] = rng.below(10_000)
-    tariff.fares[town] = rng.below(10_000)
+  for at in 0..3 {
+    tariff.per_diems[at] = rng.below(10_000)
+    tariff.fares[at] = rng.below(10_000)
   }
 
   tariff

@@ -3,7 +3,7 @@
 import random
 import zone
 import ./clashes { printed_clashes }
-import ./model { Shoot, Step, Strip, Tariff, Terms }
+import ./model { Bill, Shoot, Step, Strip, Tariff, Terms, show_cents }
 import ./model_edits { Edit, edited, random_edit }
 import ./reports { Report }
 import ./rules_file
@@ -184,14 +184,29 @@ test "reshuffles of long, sparse schedules match a plain model" {
 }
 
 // Returns the figures for each performer, and then their totals.
-fn expected_bills(terms: Terms, tariff: Tariff, shoot: Shoot) -> List<List<Int>> {
+fn expected_bills(terms: Terms, tariff: Tariff, shoot: Shoot) -> List<Bill> {
   (ann, bo) = (shoot.bill(terms, tariff, 0), shoot.bill(terms, tariff, 1))
-  [ann, bo, List.filled_by(ann.size, at => ann[at] + bo[at])]
+  [ann, bo, ann.plus(bo)]
 }
 
 fn expected_change(cents: Int) -> Text {
   if cents == 0 { return "0.00" }
-  if cents > 0 { "+{model.show_cents(cents)}" } else { "-{model.show_cents(-cents)}" }
+  if cents > 0 { "+{show_cents(cents)}" } else { "-{show_cents(-cents)}" }
+}
+
+fn expected_cells(bill: Bill) -> Text {
+  "{bill.paid_days} {show_cents(bill.fees)} {bill.nights} {show_cents(bill.per_diem)} "
+    + "{bill.trips} {show_cents(bill.fares)} {show_cents(bill.total())}"
+}
+
+fn expected_compared_cells(had: Bill, has: Bill) -> Text {
+  changes = [
+    has.fees - had.fees,
+    has.per_diem - had.per_diem,
+    has.fares - had.fares,
+    has.total() - had.total(),
+  ].map(cents => expected_change(cents))
+  "{show_cents(had.total())} {show_cents(has.total())} {changes.join(" ")}"
 }
 
 // Returns the table's rows, without its heading, and with one space between cells.
@@ -205,12 +220,8 @@ fn check_cost(terms: Terms, tariff: Tariff, shoot: Shoot, change: Edit) -> Int {
   (before, now) = (expected_bills(terms, tariff, shoot), expected_bills(terms, tariff, revised))
   var rows = List<Text>(), compared_rows = List<Text>()
   for who, title in model.names + ["Total"] {
-    (had, has) = (before[who], now[who])
-    cells =
-      List.filled_by(7, at => if at is 0 | 2 | 4 { "{had[at]}" } else { model.show_cents(had[at]) })
-    rows.push("{title} {cells.join(" ")}")
-    changes = [1, 3, 5, 6].map(at => expected_change(has[at] - had[at])).join(" ")
-    compared_rows.push("{title} {model.show_cents(had[6])} {model.show_cents(has[6])} {changes}")
+    rows.push("{title} {expected_cells(before[who])}")
+    compared_rows.push("{title} {expected_compared_cells(before[who], now[who])}")
   }
 
   production = rules_file.parse(terms.file() + tariff.file())
@@ -231,7 +242,7 @@ fn check_cost(terms: Terms, tariff: Tariff, shoot: Shoot, change: Edit) -> Int {
   for who, name in model.names {
     if notices.text.lines()[0].contains(name) { continue }
     expect printed_rows(compared)[who].ends_with(" 0.00 0.00 0.00 0.00")
-    if before[who][6] > 0 { left_in_peace += 1 }
+    if before[who].total() > 0 { left_in_peace += 1 }
   }
 
   left_in_peace
