@@ -42,8 +42,11 @@ test "a week starts wherever it saves the most" {
   expect fees_for("WWW.WWWWWWW.WW", 100, weekly: 190) == 380
 }
 
-test "a week is used only if it's cheaper, even for one day" {
-  expect fees_for("WWWWWWW", 100, weekly: 701) == 700
+test "a week is used only if it's cheaper" { expect fees_for("WWWWWWW", 100, weekly: 701) == 700 }
+
+// The rules refuse a weekly rate below the day rate, so this calls `cheapest`, which doesn't rely
+// on that.
+test "the choice of weeks is right for any weekly amount, however low" {
   expect cheapest([100], 60) == 60
   expect cheapest(List.filled(8, 100), 0) == 0
 }
