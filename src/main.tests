@@ -69,7 +69,12 @@ test "one file may be given as both schedules" with scenarios {
 
 test "control characters in the files never reach the terminal" with scenarios {
   odd = "\u{1b}[2J"
-  production = "base | {odd}\nminimum gap | 1 | shoot days\ncast | 1 | {odd}\nunavailable | 1 | 2027-03-01 | {odd}"
+  production = """
+    base | {odd}
+    minimum gap | 1 | shoot days
+    cast | 1 | {odd}
+    unavailable | 1 | 2027-03-01 | {odd}
+    """
   first = "day | 2027-03-01\nscene | {odd} | 1 | 1\nmove | | Rome{odd}"
   second = "day | 2027-03-02\nscene | {odd} | 1 | 1"
   (plan, revised) = each<(Str, Str?)>((first, none), (first, second), ("day | {odd}", none))
