@@ -35,6 +35,8 @@ pub proof fn keeps_price_unless_told(
       and booked_as(before, at) == booked_as(after, at + shift)
   } by {
     sleeps_alike(old_plan, before, new_plan, after, policy, at)
+
+    // A date that nobody is told of is booked the same way in both schedules.
     is_paid_alike(old_plan, before, new_plan, after, at)
   }
 

@@ -3,7 +3,7 @@
 import ./bills_spec { is_untold }
 import ./booking { Booking }
 import ./booking_spec { booked_as, is_free }
-import ./changes_spec { is_changed, must_be_told }
+import ./changes_spec { must_be_told }
 import ./expenses_harms { goes_home_or_to_work, leads_to }
 import ./expenses_spec { is_trip, night_place, trip_end }
 import ./fees_spec { fees_due, least_until, singles_due }
@@ -33,10 +33,6 @@ pub proof fn is_paid_alike(
   claim booked_as(before, at) == booked_as(after, moved)
   claim if booked_as(before, at) == :work {
     old_plan.days[at].place.key == new_plan.days[moved].place.key
-  }
-
-  if 0 <= at < before.statuses.size or 0 <= moved < after.statuses.size {
-    prove not is_changed(old_plan, before, new_plan, after, old_plan.first_day + at)
   }
 }
 
